@@ -1,0 +1,63 @@
+// One item's votes, as a count for each level of the scale.
+
+import ./scale { Scale }
+
+// The most votes that a group can hold, and so the most that one item can.
+pub const max_votes = 1_000_000_000_000_000
+
+pub type Votes = Int where 0 <= it <= max_votes
+
+// `counts` runs from the worst rating to the best.
+pub type Tally { pub readonly scale: Scale, counts: List<Votes>, pub readonly votes: Votes }
+  where counts.size == scale.span() + 1
+  claim @votes == @counts.sum()
+
+pub fn Tally.new(scale: Scale) -> Tally {
+  claim result.scale == scale and result.votes == 0
+  claim every rating: Int { result.count(rating) == 0 }
+
+  Tally { scale, counts: List.filled(scale.span() + 1, 0), votes: 0 }
+}
+
+// How many votes gave this rating.
+pub fn Tally.count(self, rating: Int) -> Votes {
+  claim result <= @votes
+
+  if @scale.has(rating) { @counts[rating - @scale.worst] } else { 0 }
+}
+
+// Adds votes for a rating, or takes them away if `change` is negative.
+pub fn Tally.adjust(edit self, rating: Int, change: Int) {
+  require @scale.has(rating), -@count(rating) <= change <= max_votes - @votes
+
+  claim @scale == old @scale and @votes == old @votes + change
+  claim every other: Int {
+    @count(other) == (old self).count(other) + if other == rating { change } else { 0 }
+  }
+
+  @counts[rating - @scale.worst] += change
+  @votes += change
+}
+
+// The sum of the votes, where each is measured in steps above the worst rating.
+pub fn Tally.points(self) -> Int {
+  claim result == range_list(0, @counts.size).sum(steps => steps * @counts[steps])
+  claim 0 <= result <= @scale.span() * @votes
+
+  var points = 0
+  for steps, count in @counts {
+    invariant points == range_list(0, steps).sum(each => each * @counts[each])
+    invariant 0 <= points <= @scale.span() * @counts[..steps].sum()
+
+    points += steps * count
+  }
+
+  points
+}
+
+// The sum of the squares of the votes, measured as in `points`.
+pub fn Tally.squares(self) -> i128 {
+  var squares: i128 = 0
+  for steps, count in @counts { squares += i128(steps * steps) * count }
+  squares
+}
