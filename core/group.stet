@@ -1,0 +1,40 @@
+// The items that are compared with each other, and their votes.
+
+import ./scale { Scale }
+import ./tally { Tally, Votes, max_votes }
+
+// An item is only here while it has votes, so a vote that's withdrawn leaves no trace.
+pub type Group<Item: Key + Copy + Owned> {
+  pub readonly scale: Scale,
+  pub readonly tallies: Map<Item, Tally>,
+  pub readonly votes: Votes,
+}
+  claim every _, tally in @tallies { tally.scale == @scale and tally.votes > 0 }
+  claim @votes == @tallies.values().sum(tally => tally.votes)
+
+pub fn Group.new(scale: Scale) -> Group<Item> { Group { scale, tallies: Map(), votes: 0 } }
+
+pub fn Group.count(self, item: Item, rating: Int) -> Votes {
+  claim result <= @votes
+  claim result == 0 or @scale.has(rating)
+
+  @tallies.get(item)?.count(rating) else 0
+}
+
+// Adds votes for an item's rating, or takes them away if `change` is negative.
+pub fn Group.adjust(edit self, item: Item, rating: Int, change: Int) {
+  require @scale.has(rating), -@count(item, rating) <= change <= max_votes - @votes
+
+  claim @scale == old @scale and @votes == old @votes + change
+  claim every other: Item {
+    every level: Int {
+      @count(other, level) - (old self).count(other, level)
+        == if other == item and level == rating { change } else { 0 }
+    }
+  }
+
+  edit tally = @tallies.get_or_insert_by(item, () => Tally.new(@scale))
+  tally.adjust(rating, change)
+  if tally.votes == 0 { @tallies.swap_remove(item) }
+  @votes += change
+}
