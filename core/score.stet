@@ -1,0 +1,93 @@
+// Pulls an item's average toward its group's.
+//
+// Scores are exact decimals because the rules about them have to hold after rounding too, and so
+// that equal averages compare as equal.
+
+import ./scale { Scale }
+import ./tally { Tally, max_votes }
+
+// A place on the scale, such as 4.25 stars or a success rate of 0.9.
+pub type Score = Decimal(12)
+
+// The units of a Score from one rating to the next.
+pub const step = 1_000_000_000_000
+
+// How many votes a group's average counts for, in each of its items' scores.
+pub type Weight = Decimal(3) where 1 <= it <= 1_000_000_000_000_000
+
+// The units of a Weight in one vote.
+const one_vote = 1000
+
+pub fn is_on_scale(score: Score, scale: Scale) -> Bool {
+  scale.worst * step <= score.units <= scale.best * step
+}
+
+// The plain average of an item's votes, rounded down.
+pub fn average(tally: Tally) -> Score {
+  require tally.votes > 0
+
+  spec above_worst = result.units - tally.scale.worst * step
+
+  claim above_worst * tally.votes <= tally.points() * step < (above_worst + 1) * tally.votes
+  claim is_on_scale(result, tally.scale)
+
+  Score.units(tally.scale.worst * step + Int(i128(tally.points()) * step / tally.votes))
+}
+
+// The furthest that chance could plausibly put an average of this many votes from the item's true
+// quality. It's twice the largest standard error that the scale allows.
+pub fn reach_of_chance(scale: Scale, votes: Int) -> Score {
+  require votes > 0
+
+  Score.units(scale.span() * step / votes.isqrt())
+}
+
+// The average that an item would have with `weight` more votes at the group's average.
+//
+// It's never moved further than chance could explain. Without that limit, one outstanding item in a
+// group that's otherwise uniform would be pulled most of the way down, despite hundreds of votes.
+pub fn adjusted(own: Score, votes: Int, group: Score, weight: Weight, scale: Scale) -> Score {
+  require 1 <= votes <= max_votes, is_on_scale(own, scale), is_on_scale(group, scale)
+
+  claim own <= result <= group or group <= result <= own
+  claim (result - own).abs().units
+    == min(pull((group - own).abs().units, votes, weight), reach_of_chance(scale, votes).units)
+
+  gap = (group - own).abs().units
+  shift = min(Score.units(pull(gap, votes, weight)), reach_of_chance(scale, votes))
+  if group > own { own + shift } else { own - shift }
+}
+
+// The share of the gap between the two averages that the group's weight closes.
+fn pull(gap: Int, votes: Int, weight: Weight) -> Int {
+  require gap >= 0, 1 <= votes <= max_votes
+
+  claim 0 <= result <= gap
+
+  Int(i128(gap) * weight.units / (weight.units + votes * one_vote))
+}
+
+pub proof fn more_votes_pull_less(
+  own: Score,
+  fewer: Int,
+  more: Int,
+  group: Score,
+  weight: Weight,
+  scale: Scale,
+) {
+  require 1 <= fewer <= more <= max_votes, is_on_scale(own, scale), is_on_scale(group, scale)
+
+  claim (adjusted(own, more, group, weight, scale) - own).abs()
+    <= (adjusted(own, fewer, group, weight, scale) - own).abs()
+
+  scaled_gap = (group - own).abs().units * weight.units
+  quotient_shrinks(scaled_gap, weight.units + fewer * one_vote, weight.units + more * one_vote)
+  prove fewer.isqrt() <= more.isqrt()
+  quotient_shrinks(scale.span() * step, fewer.isqrt(), more.isqrt())
+}
+
+proof fn quotient_shrinks(dividend: Int, smaller: Int, larger: Int) {
+  require dividend >= 0, 1 <= smaller <= larger
+
+  claim dividend / larger <= dividend / smaller
+}
