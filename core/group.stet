@@ -1,5 +1,6 @@
 // The items that are compared with each other, and their votes.
 
+import ./cohorts { Cohorts }
 import ./scale { Scale }
 import ./tally { Tally, Votes, max_votes }
 
@@ -8,11 +9,14 @@ pub type Group<Item: Key + Copy + Owned> {
   pub readonly scale: Scale,
   pub readonly tallies: Map<Item, Tally>,
   pub readonly votes: Votes,
+  cohorts: Cohorts,
 }
   claim every _, tally in @tallies { tally.scale == @scale and tally.votes > 0 }
   claim @votes == @tallies.values().sum(tally => tally.votes)
 
-pub fn Group.new(scale: Scale) -> Group<Item> { Group { scale, tallies: Map(), votes: 0 } }
+pub fn Group.new(scale: Scale) -> Group<Item> {
+  Group { scale, tallies: Map(), votes: 0, cohorts: Cohorts.new() }
+}
 
 pub fn Group.count(self, item: Item, rating: Int) -> Votes {
   claim result <= @votes
@@ -34,7 +38,9 @@ pub fn Group.adjust(edit self, item: Item, rating: Int, change: Int) {
   }
 
   edit tally = @tallies.get_or_insert_by(item, () => Tally.new(@scale))
+  @cohorts.remove(tally)
   tally.adjust(rating, change)
+  @cohorts.add(tally)
   if tally.votes == 0 { @tallies.swap_remove(item) }
   @votes += change
 }
