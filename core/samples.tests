@@ -1,5 +1,6 @@
 // Helpers that the other tests share.
 
+import random
 import ./scale { Scale }
 import ./tally { Tally }
 
@@ -7,5 +8,20 @@ import ./tally { Tally }
 pub fn tally_of(counts: [Int], worst: Int = 1) -> Tally {
   var tally = Tally.new(Scale { worst, best: worst + counts.size - 1 })
   for steps, count in counts { tally.adjust(worst + steps, count) }
+  tally
+}
+
+// Random votes from 0 to `best`, whose true average is `quality * best`.
+pub fn drawn_tally(edit rng: random.Rng, votes: Int, quality: F64, best: Int) -> Tally {
+  var tally = Tally.new(Scale { worst: 0, best })
+  for _ in 0..votes {
+    var rating = 0
+    for _ in 0..best {
+      if rng.chance(quality) { rating += 1 }
+    }
+
+    tally.adjust(rating, 1)
+  }
+
   tally
 }

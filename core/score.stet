@@ -12,26 +12,30 @@ pub type Score = Decimal(12)
 // The units of a Score from one rating to the next.
 pub const step = 1_000_000_000_000
 
-// How many votes a group's average counts for, in each of its items' scores.
-pub type Weight = Decimal(3) where 1 <= it <= 1_000_000_000_000_000
+pub const max_weight = max_votes
+
+// How many votes a group's average counts for, in each of its items' scores. It's at least one, so
+// that a lone vote is never taken at face value.
+pub type Weight = Decimal(3) where one_vote <= it.units <= max_weight * one_vote
 
 // The units of a Weight in one vote.
-const one_vote = 1000
+pub const one_vote = 1000
 
 pub fn is_on_scale(score: Score, scale: Scale) -> Bool {
   scale.worst * step <= score.units <= scale.best * step
 }
 
-// The plain average of an item's votes, rounded down.
+// The plain average of an item's votes, rounded to the nearest unit.
 pub fn average(tally: Tally) -> Score {
   require tally.votes > 0
 
   spec above_worst = result.units - tally.scale.worst * step
 
-  claim above_worst * tally.votes <= tally.points() * step < (above_worst + 1) * tally.votes
+  claim 2 * (above_worst * tally.votes - tally.points() * step).abs() <= tally.votes
   claim is_on_scale(result, tally.scale)
 
-  Score.units(tally.scale.worst * step + Int(i128(tally.points()) * step / tally.votes))
+  rounded = (i128(tally.points()) * step + tally.votes / 2) / tally.votes
+  Score.units(tally.scale.worst * step + Int(rounded))
 }
 
 // The furthest that chance could plausibly put an average of this many votes from the item's true

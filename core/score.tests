@@ -3,7 +3,7 @@ import ./samples { tally_of }
 const stars = Scale { worst: 1, best: 5 }
 
 expect average(tally_of([0, 0, 0, 1, 4])) == 4.8
-expect average(tally_of([1, 2, 0], worst: -1)) == -0.333333333334
+expect average(tally_of([1, 2, 0], worst: -1)) == -0.333333333333
 
 test "the group counts for as many votes as its weight" {
   expect adjusted(own: 5, votes: 1, group: 4, weight: 9, scale: stars) == 4.1

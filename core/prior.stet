@@ -1,0 +1,151 @@
+// Learns a group's average, and how much its items really differ.
+//
+// The model is one-way random effects. Items' true qualities scatter around the group's average,
+// and votes scatter around their item's quality. The ratio of the second variance to the first is
+// the weight, which is fitted by restricted maximum likelihood (REML). The usual closed formulas
+// are cheaper, but one best seller or a long tail of single votes throws them off.
+
+import ./cohorts { Cohort }
+import ./scale { Scale }
+import ./score { Score, Weight, is_on_scale, max_weight, one_vote, step }
+
+// The weight that's assumed where the votes can't tell, as in a group of one item. It's a weak
+// guess, which is taken to be off by a factor of e² either way.
+const default_weight = 10.0
+const log_weight_deviation = 2.0
+
+// An item counts for at most this many degrees of freedom in the estimate of how votes scatter.
+// Otherwise a best seller that everyone agrees on would make every other item's votes look
+// reliable.
+const max_freedom_per_item = 30
+
+// How often the search halves its stride. Ten times finds the weight to about 0.1%.
+const refinements = 10
+
+// What a group's votes say about an item before its own are looked at.
+pub data Prior {
+  // The average of the items' averages. Each counts by votes / (votes + weight), so well-known
+  // items count about equally, and a best seller doesn't set the standard alone.
+  average: Score,
+  // How many votes `average` counts for in an item's score. It's high when the items are alike.
+  weight: Weight,
+  // The standard deviation of votes around their item's true quality.
+  vote_deviation: F64,
+  // How many votes for one item would pin its quality down as well as `average` is pinned down.
+  evidence: F64,
+}
+
+// The standard deviation of the items' true qualities, which is how much they really differ.
+pub fn Prior.item_deviation(self) -> F64 { @vote_deviation / @weight_in_votes().sqrt() }
+
+internal fn Prior.weight_in_votes(self) -> F64 { F64(@weight.units) / F64(one_vote) }
+
+pub fn learn(cohorts: [Cohort], scale: Scale) -> Prior {
+  require not cohorts.is_empty()
+
+  claim is_on_scale(result.average, scale)
+
+  noise = noise_in(cohorts)
+  weight = if is_unanimous(cohorts) { default_weight } else { likeliest_weight(cohorts, noise) }
+  fit = fit_with(weight, cohorts, noise)
+
+  // Both are in range already, but for the last bit of a float.
+  above_worst = (fit.average * F64(step)).round().to_int_clamped(0, scale.span() * step)
+  weight_units = (weight * F64(one_vote)).round().to_int_clamped(one_vote, max_weight * one_vote)
+  Prior {
+    average: Score.units(scale.worst * step + above_worst),
+    weight: Weight.units(weight_units),
+    vote_deviation: fit.variance.sqrt(),
+    evidence: fit.evidence,
+  }
+}
+
+// Whether every vote gave the same rating. Every weight fits such a group perfectly.
+fn is_unanimous(cohorts: [Cohort]) -> Bool {
+  votes = cohorts.sum(cohort => cohort.items * cohort.votes_each)
+  level = cohorts.sum(cohort => cohort.points) / votes
+  cohorts.all(cohort => {
+    cohort.points == level * cohort.items * cohort.votes_each
+      and cohort.squares == i128(level) * cohort.points
+  })
+}
+
+// The part of a fit that doesn't depend on the weight.
+type Noise { scatter_within: F64, degrees_of_freedom: F64 }
+
+fn noise_in(cohorts: [Cohort]) -> Noise {
+  var scatter_within = 0.0
+  var degrees_of_freedom = cohorts.sum(cohort => cohort.items) - 1
+  for cohort in cohorts {
+    if cohort.votes_each == 1 { continue }
+    counted = min(cohort.votes_each - 1, max_freedom_per_item)
+    scatter_within += cohort.scatter_within() * F64(counted) / F64(cohort.votes_each - 1)
+    degrees_of_freedom += cohort.items * counted
+  }
+
+  Noise { scatter_within, degrees_of_freedom: F64(degrees_of_freedom) }
+}
+
+// The group's average, in steps above the worst rating, and the variance of a vote, as they'd be
+// estimated if the weight were known.
+type Fit { average: F64, variance: F64, evidence: F64 }
+
+fn fit_with(weight: F64, cohorts: [Cohort], noise: Noise) -> Fit {
+  var evidence = 0.0, weighted_sum = 0.0
+  for cohort in cohorts {
+    share = F64(cohort.items) * precision(cohort, weight)
+    evidence += share
+    weighted_sum += share * cohort.average()
+  }
+
+  average = weighted_sum / evidence
+  var scatter = noise.scatter_within
+  for cohort in cohorts {
+    offset = cohort.average() - average
+    between = cohort.scatter_between() + F64(cohort.items) * offset * offset
+    scatter += precision(cohort, weight) * between
+  }
+
+  // A group of one vote has no degrees of freedom, and no scatter either.
+  variance = if noise.degrees_of_freedom == 0.0 { 0.0 } else { scatter / noise.degrees_of_freedom }
+  Fit { average, variance, evidence }
+}
+
+// The variance of a vote, divided by that of an item's average around the group's.
+fn precision(cohort: Cohort, weight: F64) -> F64 {
+  votes = F64(cohort.votes_each)
+  votes * weight / (votes + weight)
+}
+
+// Minus twice the log of how likely this weight is, give or take a constant.
+fn misfit(weight: F64, cohorts: [Cohort], noise: Noise) -> F64 {
+  fit = fit_with(weight, cohorts, noise)
+  var total = noise.degrees_of_freedom * fit.variance.ln() + fit.evidence.ln()
+  for cohort in cohorts { total -= F64(cohort.items) * precision(cohort, weight).ln() }
+  total + ((weight / default_weight).ln() / log_weight_deviation).powi(2)
+}
+
+// The misfit can have more than one dip, so every power of ten is tried before the search narrows.
+fn likeliest_weight(cohorts: [Cohort], noise: Noise) -> F64 {
+  var best = Candidate { weight: 1.0, misfit: misfit(1.0, cohorts, noise) }
+  for power in 1..=15 { best.consider(10.0.powi(power), cohorts, noise) }
+
+  var stride = 10.0
+  for _ in 0..refinements {
+    stride = stride.sqrt()
+    for weight in [best.weight / stride, best.weight * stride] {
+      best.consider(weight, cohorts, noise)
+    }
+  }
+
+  best.weight
+}
+
+type Candidate { weight: F64, misfit: F64 }
+
+// Switches to another weight if it's allowed and fits better.
+fn Candidate.consider(edit self, weight: F64, cohorts: [Cohort], noise: Noise) {
+  if not 1.0 <= weight <= F64(max_weight) { return }
+  other = Candidate { weight, misfit: misfit(weight, cohorts, noise) }
+  if other.misfit < @misfit { self = other }
+}
