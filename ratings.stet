@@ -4,7 +4,10 @@
 pub module
 
 import ./core/group as groups
+import ./core/prior as priors
 import ./core/scale as scales
+import ./core/score as scores
+import ./core/summary as summaries
 import ./core/tally as tallies
 
 pub type Rating = scales.Rating
@@ -19,6 +22,12 @@ pub const pass_fail: Scale = Scale { worst: 0, best: 1 }
 
 // The most votes that one group can hold.
 pub const max_votes = tallies.max_votes
+
+// An exact decimal with 12 places, in the scale's own units.
+pub type Score = scores.Score
+pub type Summary = summaries.Summary
+pub type Prior = priors.Prior
+pub type Weight = scores.Weight
 
 // Why a call was refused. A refused call changes nothing.
 pub type Refusal = off_scale(Int) | negative_count(Int) | no_such_vote | too_many_votes
@@ -100,6 +109,23 @@ pub fn Ratings.count(self, group: Group, item: Item, rating: Int) -> Int {
 
 // How many votes a group's items have in all.
 pub fn Ratings.votes_in(self, group: Group) -> Int { @by_group.get(group)?.votes else 0 }
+
+// What has been learned about a group, or none if it has no votes.
+pub fn Ratings.prior(self, group: Group) -> Prior? { @by_group.get(group)?.prior() }
+
+// An item's scores as of the latest vote, or none if it has no votes.
+pub fn Ratings.summary(self, group: Group, item: Item) -> Summary? {
+  claim every rating: Int { @count(group, item, rating) == 0 or result is not none }
+  claim if result is some(found) {
+    found.average <= found.score <= found.group_average
+      or found.group_average <= found.score <= found.average
+  }
+
+  claim if result is some(found) { found.group_average == @prior(group)?.average }
+
+  members = try @by_group.get(group)
+  summaries.summarize(try members.tallies.get(item), members.prior())
+}
 
 fn Ratings.check(self, rating: Int, count: Int) fails Refusal {
   if not @scale.has(rating) { fail :off_scale(rating) }

@@ -35,3 +35,31 @@ test "a vote in a full group can still be changed" {
   reviews.change("kettles", "Aria", from: 5, to: 1)
   expect star_counts(reviews, "Aria") == [1, 0, 0, 0, max_votes - 1]
 }
+
+// Gives an item these counts of votes, from the worst rating up.
+fn Ratings.stock(edit self, group: Group, item: Item, counts: [Int]) {
+  for steps, count in counts { @add(group, item, @scale.worst + steps, count) }
+}
+
+test "there are no scores without votes" {
+  var reviews = Ratings<Text, Text>.new(five_stars)
+  reviews.add("kettles", "Aria", 5, count: 0)
+  expect reviews.summary("kettles", "Aria") is none and reviews.prior("kettles") is none
+  reviews.add("kettles", "Aria", 5)
+  expect reviews.summary("kettles", "Aria")?.score == 5
+  expect reviews.summary("kettles", "Brio") is none
+  reviews.withdraw("kettles", "Aria", 5)
+  expect reviews.summary("kettles", "Aria") is none and reviews.prior("kettles") is none
+}
+
+test "each group learns its own pull" {
+  var trials = Ratings<Text, Int>.new(pass_fail)
+  for item in 1..=20 {
+    trials.stock("alike", item, [50, 50])
+    trials.stock("varied", item, if item % 2 == 0 { [20, 80] } else { [80, 20] })
+  }
+
+  for group in ["alike", "varied"] { trials.add(group, 0, 1, count: 4) }
+  expect trials.summary("alike", 0) is some(lucky) and 0.5 < lucky.score < 0.51
+  expect trials.summary("varied", 0) is some(good) and 0.8 < good.score < 0.9
+}

@@ -1,6 +1,7 @@
 // The items that are compared with each other, and their votes.
 
 import ./cohorts { Cohorts }
+import ./prior { Prior, learn }
 import ./scale { Scale }
 import ./tally { Tally, Votes, max_votes }
 
@@ -43,4 +44,10 @@ pub fn Group.adjust(edit self, item: Item, rating: Int, change: Int) {
   @cohorts.add(tally)
   if tally.votes == 0 { @tallies.swap_remove(item) }
   @votes += change
+}
+
+pub fn Group.prior(self) -> Prior {
+  require @votes > 0
+
+  learn(@cohorts.in_order(), @scale)
 }

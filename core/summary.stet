@@ -1,0 +1,25 @@
+// What's reported about an item, given its votes and what was learned from its group.
+
+import ./prior { Prior }
+import ./score { Score, adjusted, average, is_on_scale }
+import ./tally { Tally }
+
+pub data Summary {
+  votes: Int,
+  // The plain average of the item's own votes.
+  average: Score,
+  group_average: Score,
+  // The adjusted score, which is the best guess at the item's true quality.
+  score: Score,
+}
+
+// How far the score was pulled from the item's own average.
+pub fn Summary.pull(self) -> Score { (@score - @average).abs() }
+
+pub fn summarize(tally: Tally, prior: Prior) -> Summary {
+  require tally.votes > 0, is_on_scale(prior.average, tally.scale)
+
+  own = average(tally)
+  score = adjusted(own, tally.votes, prior.average, prior.weight, tally.scale)
+  Summary { votes: tally.votes, average: own, group_average: prior.average, score }
+}
