@@ -122,6 +122,10 @@ pub fn Ratings.summary(self, group: Group, item: Item) -> Summary? {
   }
 
   claim if result is some(found) { found.group_average == @prior(group)?.average }
+  claim if result is some(found) {
+    scores.is_on_scale(found.lower_bound, @scale)
+      and found.lower_bound <= min(found.score, found.average)
+  }
 
   members = try @by_group.get(group)
   summaries.summarize(try members.tallies.get(item), members.prior())

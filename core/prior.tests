@@ -1,13 +1,6 @@
 import random
-import ./cohorts { Cohorts }
-import ./samples { drawn_tally, tally_of }
+import ./samples { drawn_tally, learned_from, tally_of }
 import ./tally { Tally }
-
-fn learned_from(tallies: [Tally]) -> Prior {
-  var cohorts = Cohorts.new()
-  for tally in tallies { cohorts.add(tally) }
-  learn(cohorts.in_order(), tallies[0].scale)
-}
 
 test "it recovers how much simulated items differ" {
   // Success rates are uniform within `range` of 0.5, and most items have few trials.

@@ -1,6 +1,8 @@
 // Helpers that the other tests share.
 
 import random
+import ./cohorts { Cohorts }
+import ./prior { Prior, learn }
 import ./scale { Scale }
 import ./tally { Tally }
 
@@ -24,4 +26,10 @@ pub fn drawn_tally(edit rng: random.Rng, votes: Int, quality: F64, best: Int) ->
   }
 
   tally
+}
+
+pub fn learned_from(tallies: [Tally]) -> Prior {
+  var cohorts = Cohorts.new()
+  for tally in tallies { cohorts.add(tally) }
+  learn(cohorts.in_order(), tallies[0].scale)
 }

@@ -1,5 +1,6 @@
 // What's reported about an item, given its votes and what was learned from its group.
 
+import ./bound { lower_bound }
 import ./prior { Prior }
 import ./score { Score, adjusted, average, is_on_scale }
 import ./tally { Tally }
@@ -11,6 +12,8 @@ pub data Summary {
   group_average: Score,
   // The adjusted score, which is the best guess at the item's true quality.
   score: Score,
+  // The item's true quality is at least this, about 95 times in 100 or more.
+  lower_bound: Score,
 }
 
 // How far the score was pulled from the item's own average.
@@ -21,5 +24,11 @@ pub fn summarize(tally: Tally, prior: Prior) -> Summary {
 
   own = average(tally)
   score = adjusted(own, tally.votes, prior.average, prior.weight, tally.scale)
-  Summary { votes: tally.votes, average: own, group_average: prior.average, score }
+  Summary {
+    votes: tally.votes,
+    average: own,
+    group_average: prior.average,
+    score,
+    lower_bound: lower_bound(tally, prior),
+  }
 }

@@ -61,3 +61,11 @@ pub fn Tally.squares(self) -> i128 {
   for steps, count in @counts { squares += i128(steps * steps) * count }
   squares
 }
+
+// The mean squared distance from a vote to the average.
+pub fn Tally.variance(self) -> F64 {
+  require @votes > 0
+
+  points = @points()
+  F64(@squares() * @votes - i128(points) * points) / F64(@votes).powi(2)
+}

@@ -1,0 +1,43 @@
+import random
+import ./samples { drawn_tally, learned_from, tally_of }
+
+const typical = Prior { average: 4, weight: 20, vote_deviation: 1.0, evidence: 4.0 }
+
+test "with plenty of votes, the bound is 1.645 standard errors below the score" {
+  // The score is 4, and its variance is 1 / 100 + 0.2² / 4.
+  expect lower_bound(tally_of([0, 0, 40, 0, 40]), typical).round(4, :half_even) == 3.7674
+}
+
+test "a perfect group can't vouch for a few perfect votes" {
+  perfect = Prior { average: 5, weight: 1000, vote_deviation: 0.0, evidence: 1e6 }
+  expect lower_bound(tally_of([0, 0, 0, 0, 1]), perfect) == 2
+  expect lower_bound(tally_of([0, 0, 0, 0, 9]), perfect) == 4
+}
+
+test "a poor group can't sink many good votes" {
+  poor = Prior { ..typical, average: 1.5, weight: 1_000_000 }
+  expect lower_bound(tally_of([0, 0, 0, 40, 360]), poor) == 4.7
+}
+
+expect lower_bound(tally_of([1, 0, 0, 0, 0]), typical) == 1
+
+test "about 95% or more of simulated items are at least as good as their bound" {
+  best = each(1, 4)
+  items = each(2, 10, 200)
+  (lowest, highest) = each((0.1, 0.9), (0.45, 0.55), (0.8, 1.0), (0.0, 0.1))
+  var rng = random.new(7), covered = 0
+  for _ in 0..2000 / items {
+    qualities = List.filled_by(items, _ => lowest + (highest - lowest) * rng.float())
+    tallies = qualities.map(quality => {
+      votes = 1 << rng.below(9)
+      drawn_tally(edit rng, votes, quality, best)
+    })
+
+    prior = learned_from(tallies)
+    for at, tally in tallies {
+      if F64(lower_bound(tally, prior).units) <= qualities[at] * F64(best * step) { covered += 1 }
+    }
+  }
+
+  expect covered >= 1880  // This is 95%, less two standard errors of the simulation.
+}
