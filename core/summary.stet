@@ -1,6 +1,7 @@
 // What's reported about an item, given its votes and what was learned from its group.
 
 import ./bound { lower_bound }
+import ./divided { is_divided }
 import ./prior { Prior }
 import ./score { Score, adjusted, average, is_on_scale }
 import ./tally { Tally }
@@ -14,6 +15,8 @@ pub data Summary {
   score: Score,
   // The item's true quality is at least this, about 95 times in 100 or more.
   lower_bound: Score,
+  // Whether the votes form two large camps, at opposite ends of the scale.
+  is_divided: Bool,
 }
 
 // How far the score was pulled from the item's own average.
@@ -30,5 +33,6 @@ pub fn summarize(tally: Tally, prior: Prior) -> Summary {
     group_average: prior.average,
     score,
     lower_bound: lower_bound(tally, prior),
+    is_divided: is_divided(tally),
   }
 }

@@ -26,6 +26,13 @@ pub fn Tally.count(self, rating: Int) -> Votes {
   if @scale.has(rating) { @counts[rating - @scale.worst] } else { 0 }
 }
 
+// How many votes gave a rating from `low` to `high`, inclusive.
+pub fn Tally.count_between(self, low: Int, high: Int) -> Votes {
+  require @scale.worst <= low <= high <= @scale.best
+
+  @counts[low - @scale.worst..=high - @scale.worst].sum()
+}
+
 // Adds votes for a rating, or takes them away if `change` is negative.
 pub fn Tally.adjust(edit self, rating: Int, change: Int) {
   require @scale.has(rating), -@count(rating) <= change <= max_votes - @votes
