@@ -1,5 +1,6 @@
 // The rules that span several calls. This file is only here for its proofs.
 
+import ./core/bound { tenths_up }
 import ./core/score { more_votes_pull_less }
 import ./ratings { Ratings }
 
@@ -31,4 +32,16 @@ pub proof fn no_stronger_pull(ratings: Ratings<Text, Text>, group: Text, a: Text
   more_votes_pull_less(
     thin.average, thin.votes, thick.votes, prior.average, prior.weight, ratings.scale,
   )
+}
+
+// Ten votes or fewer, however good, have a lower bound below that of a hundred or more votes whose
+// average is in the top tenth of the scale.
+pub proof fn tiny_samples_lose(ratings: Ratings<Text, Text>, group: Text, a: Text, b: Text) {
+  spec top_tenth = tenths_up(ratings.scale, 9)
+
+  claim if ratings.summary(group, a) is some(thin) and ratings.summary(group, b) is some(thick) {
+    if thin.votes <= 10 and thick.votes >= 100 and thick.average.units >= top_tenth {
+      thin.lower_bound < thick.lower_bound
+    }
+  }
 }

@@ -5,6 +5,7 @@ pub module
 
 import ./core/group as groups
 import ./core/prior as priors
+import ./core/ranking as rankings
 import ./core/scale as scales
 import ./core/score as scores
 import ./core/summary as summaries
@@ -28,6 +29,8 @@ pub type Score = scores.Score
 pub type Summary = summaries.Summary
 pub type Prior = priors.Prior
 pub type Weight = scores.Weight
+pub type Order = rankings.Order
+pub type Ranked<Item: Owned> = rankings.Ranked<Item>
 
 // Why a call was refused. A refused call changes nothing.
 pub type Refusal = off_scale(Int) | negative_count(Int) | no_such_vote | too_many_votes
@@ -129,6 +132,20 @@ pub fn Ratings.summary(self, group: Group, item: Item) -> Summary? {
 
   members = try @by_group.get(group)
   summaries.summarize(try members.tallies.get(item), members.prior())
+}
+
+// Every item of a group that has votes, best first. It learns from the group just once, so it's
+// much faster than a `summary` of each item.
+//
+// The lower bound keeps tiny samples off the top. By `:score`, a newcomer starts near the group's
+// average, which may be above a well-established item.
+pub fn Ratings.ranking<Group: Key + Copy + Owned, Item: Key + Copy + Owned + Ordered>(
+  self,
+  group: Group,
+  by: Order = :lower_bound,
+) -> List<Ranked<Item>> {
+  members = @by_group.get(group) else return []
+  rankings.rank(members, by)
 }
 
 fn Ratings.check(self, rating: Int, count: Int) fails Refusal {

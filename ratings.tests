@@ -63,3 +63,30 @@ test "each group learns its own pull" {
   expect trials.summary("alike", 0) is some(lucky) and 0.5 < lucky.score < 0.51
   expect trials.summary("varied", 0) is some(good) and 0.8 < good.score < 0.9
 }
+
+test "one five-star review ranks below hundreds of nearly perfect ones, in any company" {
+  var reviews = Ratings<Text, Text>.new(five_stars)
+  reviews.add("kettles", "lucky", 5)
+  reviews.stock("kettles", "loved", [1, 0, 2, 27, 270])
+  others = each([0, 0, 0, 0, 0], [0, 0, 0, 0, 900], [900, 0, 0, 0, 0], [3, 5, 9, 20, 13])
+  for n in 0..200 { reviews.stock("kettles", "other {n}", others) }
+
+  names = reviews.ranking("kettles").map(row => row.item)
+  expect names.filter(name => name.starts_with("l")) == ["loved", "lucky"]
+}
+
+test "by score, a newcomer ranks near the group's average" {
+  var reviews = Ratings<Text, Text>.new(five_stars)
+  reviews.add("kettles", "lucky", 5)
+  reviews.stock("kettles", "loved", [1, 0, 2, 27, 270])
+  reviews.stock("kettles", "so-so", [5, 15, 30, 15, 5])
+  expect reviews.ranking("kettles").map(row => row.item) == ["loved", "so-so", "lucky"]
+  expect reviews.ranking("kettles", by: :score).map(row => row.item) == ["loved", "lucky", "so-so"]
+  expect reviews.ranking("toasters").is_empty()
+}
+
+test "ties go to more votes, and then to the lesser key" {
+  var trials = Ratings<Text, Int>.new(pass_fail)
+  for item in [3, 1, 2, 2] { trials.add("mirrors", item, 1) }
+  expect trials.ranking("mirrors", by: :score).map(row => row.item) == [2, 1, 3]
+}

@@ -1,6 +1,7 @@
 // A cautious lower bound on an item's true quality, which aims to be right 95% of the time.
 
 import ./prior { Prior }
+import ./scale { Scale }
 import ./score { Score, adjusted, average, is_on_scale, reach_of_chance, step }
 import ./tally { Tally }
 
@@ -16,6 +17,12 @@ pub fn lower_bound(tally: Tally, prior: Prior) -> Score {
 
   claim is_on_scale(result, tally.scale)
   claim result <= average(tally)
+
+  // Whatever the group is like, only a large sample gets near the top of the scale.
+  claim if tally.votes <= 10 { result.units < tenths_up(tally.scale, 8) }
+  claim if tally.votes >= 100 and average(tally).units >= tenths_up(tally.scale, 9) {
+    result.units >= tenths_up(tally.scale, 8)
+  }
 
   own = average(tally)
   score = adjusted(own, tally.votes, prior.average, prior.weight, tally.scale)
@@ -50,4 +57,9 @@ fn average_after_bad_luck(tally: Tally) -> Score {
 
   above_worst = i128(tally.points()) * step / (tally.votes + unseen_worst_votes)
   Score.units(tally.scale.worst * step + Int(above_worst))
+}
+
+// The units of the Score that's this many tenths of the way from the worst rating to the best.
+pub spec fn tenths_up(scale: Scale, tenths: Int) -> Int {
+  scale.worst * step + tenths * (scale.best - scale.worst) * (step / 10)
 }

@@ -1,0 +1,43 @@
+// Puts a group's items in order.
+
+import ./group { Group }
+import ./score { Score }
+import ./summary { Summary, summarize }
+
+// What a ranking goes by.
+pub type Order = lower_bound | score
+
+pub data Ranked<Item: Owned> { item: Item, summary: Summary }
+
+// Every item, best first. Ties go to the higher score, then more votes, then the lesser key.
+pub fn rank<Item: Key + Copy + Owned + Ordered>(
+  group: Group<Item>,
+  order: Order,
+) -> List<Ranked<Item>> {
+  require group.votes > 0
+
+  claim result.size == group.tallies.size
+  claim every at in 1..result.size {
+    measure(result[at - 1].summary, order) >= measure(result[at].summary, order)
+  }
+
+  prior = group.prior()
+  var rows = group.tallies.map((item, tally) => Ranked { item, summary: summarize(tally, prior) })
+  rows.sort_with((a, b) => {
+    (ours, theirs) = (merit(a.summary, order), merit(b.summary, order))
+    if ours == theirs { a.item < b.item } else { ours > theirs }
+  })
+
+  rows
+}
+
+fn merit(summary: Summary, order: Order) -> (Score, Score, Int) {
+  (measure(summary, order), summary.score, summary.votes)
+}
+
+fn measure(summary: Summary, order: Order) -> Score {
+  match order {
+    :lower_bound => summary.lower_bound
+    :score => summary.score
+  }
+}
