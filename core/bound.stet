@@ -27,6 +27,10 @@ pub fn lower_bound(tally: Tally, prior: Prior) -> Score {
   own = average(tally)
   score = adjusted(own, tally.votes, prior.average, prior.weight, tally.scale)
 
+  prove if tally.votes >= 100 {
+    10 * reach_of_chance(tally.scale, tally.votes).units <= tally.scale.span() * step
+  }
+
   // A poor group can't take away what the item's own votes establish, and a good or unanimous one
   // can't vouch for more than they do.
   likely = max(score - margin(tally, prior), own - reach_of_chance(tally.scale, tally.votes))

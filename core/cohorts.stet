@@ -4,7 +4,7 @@
 // work grows with the number of cohorts, and a long tail of items with a few votes costs nothing.
 // The sums are integers, so taking an item out exactly undoes putting it in.
 
-import ./tally { Tally }
+import ./tally { Tally, Votes }
 
 pub data Cohort {
   votes_each: Int,
@@ -29,24 +29,30 @@ pub fn Cohort.scatter_between(self) -> F64 {
 }
 
 pub type Cohorts { by_votes: Map<Int, Cohort> }
+  claim every votes, cohort in @by_votes {
+    cohort.votes_each == votes and cohort != Cohort { votes_each: votes }
+  }
 
 pub fn Cohorts.new() -> Cohorts { Cohorts { by_votes: Map() } }
 
-pub fn Cohorts.add(edit self, tally: Tally) { @adjust(tally, 1) }
+// Adds an item to its cohort if `sign` is 1, and takes it out again if it's -1.
+pub fn Cohorts.adjust(edit self, tally: Tally, sign: Int) {
+  require sign == 1 or sign == -1
 
-// The tally has to be as it was when it was added.
-pub fn Cohorts.remove(edit self, tally: Tally) { @adjust(tally, -1) }
+  claim every votes: Votes, sum: Sum {
+    @total(votes, sum) == (old self).total(votes, sum) + sign * term(tally, votes, sum)
+  }
 
-fn Cohorts.adjust(edit self, tally: Tally, sign: Int) {
   if tally.votes == 0 { return }
 
   points = tally.points()
-  edit cohort = @by_votes.get_or_insert(tally.votes, Cohort { votes_each: tally.votes })
+  empty = Cohort { votes_each: tally.votes }
+  edit cohort = @by_votes.get_or_insert(tally.votes, empty)
   cohort.items += sign
   cohort.points += sign * points
   cohort.points_squared += i128(sign * points) * points
   cohort.squares += sign * tally.squares()
-  if cohort.items == 0 { @by_votes.swap_remove(tally.votes) }
+  if cohort == empty { @by_votes.swap_remove(tally.votes) }
 }
 
 // The order is fixed so that sums of floats don't depend on the order in which votes arrived.
@@ -54,4 +60,33 @@ pub fn Cohorts.in_order(self) -> List<Cohort> {
   var cohorts = @by_votes.values()
   cohorts.sort_by_int(cohort => cohort.votes_each)
   cohorts
+}
+
+// Names one of a cohort's sums, so that one claim can cover them all.
+pub type Sum = items | points | points_squared | squares
+
+// That sum, for the items that have this many votes.
+pub spec fn Cohorts.total(self, votes: Votes, sum: Sum) -> Int {
+  opaque
+
+  cohort = @by_votes.get(votes) else return 0
+  match sum {
+    :items => cohort.items
+    :points => cohort.points
+    :points_squared => cohort.points_squared
+    :squares => cohort.squares
+  }
+}
+
+// What one item should contribute to `total(votes, sum)`.
+pub spec fn term(tally: Tally, votes: Votes, sum: Sum) -> Int {
+  opaque
+
+  if tally.votes != votes or votes == 0 { return 0 }
+  match sum {
+    :items => 1
+    :points => tally.exact_points()
+    :points_squared => tally.exact_points() * tally.exact_points()
+    :squares => tally.exact_squares()
+  }
 }

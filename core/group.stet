@@ -1,6 +1,6 @@
 // The items that are compared with each other, and their votes.
 
-import ./cohorts { Cohorts }
+import ./cohorts { Cohorts, Sum, term }
 import ./prior { Prior, learn }
 import ./scale { Scale }
 import ./tally { Tally, Votes, max_votes }
@@ -14,6 +14,10 @@ pub type Group<Item: Key + Copy + Owned> {
 }
   claim every _, tally in @tallies { tally.scale == @scale and tally.votes > 0 }
   claim @votes == @tallies.values().sum(tally => tally.votes)
+  // The running sums never drift from the votes.
+  claim every votes: Votes, sum: Sum {
+    @cohorts.total(votes, sum) == @tallies.values().sum(tally => term(tally, votes, sum))
+  }
 
 pub fn Group.new(scale: Scale) -> Group<Item> {
   Group { scale, tallies: Map(), votes: 0, cohorts: Cohorts.new() }
@@ -39,9 +43,9 @@ pub fn Group.adjust(edit self, item: Item, rating: Int, change: Int) {
   }
 
   edit tally = @tallies.get_or_insert_by(item, () => Tally.new(@scale))
-  @cohorts.remove(tally)
+  @cohorts.adjust(tally, -1)
   tally.adjust(rating, change)
-  @cohorts.add(tally)
+  @cohorts.adjust(tally, 1)
   if tally.votes == 0 { @tallies.swap_remove(item) }
   @votes += change
 }

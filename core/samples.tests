@@ -30,6 +30,6 @@ pub fn drawn_tally(edit rng: random.Rng, votes: Int, quality: F64, best: Int) ->
 
 pub fn learned_from(tallies: [Tally]) -> Prior {
   var cohorts = Cohorts.new()
-  for tally in tallies { cohorts.add(tally) }
+  for tally in tallies { cohorts.adjust(tally, 1) }
   learn(cohorts.in_order(), tallies[0].scale)
 }

@@ -48,7 +48,7 @@ pub fn Tally.adjust(edit self, rating: Int, change: Int) {
 
 // The sum of the votes, where each is measured in steps above the worst rating.
 pub fn Tally.points(self) -> Int {
-  claim result == range_list(0, @counts.size).sum(steps => steps * @counts[steps])
+  claim result == @exact_points()
   claim 0 <= result <= @scale.span() * @votes
 
   var points = 0
@@ -64,8 +64,15 @@ pub fn Tally.points(self) -> Int {
 
 // The sum of the squares of the votes, measured as in `points`.
 pub fn Tally.squares(self) -> i128 {
+  claim result == @exact_squares()
+
   var squares: i128 = 0
-  for steps, count in @counts { squares += i128(steps * steps) * count }
+  for steps, count in @counts {
+    invariant squares == range_list(0, steps).sum(each => each * each * @counts[each])
+
+    squares += i128(steps * steps) * count
+  }
+
   squares
 }
 
@@ -75,4 +82,12 @@ pub fn Tally.variance(self) -> F64 {
 
   points = @points()
   F64(@squares() * @votes - i128(points) * points) / F64(@votes).powi(2)
+}
+
+pub spec fn Tally.exact_points(self) -> Int {
+  range_list(0, @counts.size).sum(steps => steps * @counts[steps])
+}
+
+pub spec fn Tally.exact_squares(self) -> Int {
+  range_list(0, @counts.size).sum(steps => steps * steps * @counts[steps])
 }
