@@ -32,6 +32,9 @@ pub type Weight = scores.Weight
 pub type Order = rankings.Order
 pub type Ranked<Item: Owned> = rankings.Ranked<Item>
 
+// How many of an item's votes give one rating.
+pub data Count<Group: Owned, Item: Owned> { group: Group, item: Item, rating: Int, count: Int }
+
 // Why a call was refused. A refused call changes nothing.
 pub type Refusal = off_scale(Int) | negative_count(Int) | no_such_vote | too_many_votes
 
@@ -112,6 +115,22 @@ pub fn Ratings.count(self, group: Group, item: Item, rating: Int) -> Int {
 
 // How many votes a group's items have in all.
 pub fn Ratings.votes_in(self, group: Group) -> Int { @by_group.get(group)?.votes else 0 }
+
+// Every count that isn't 0, in no particular order. These are all that has to be saved, since
+// passing each to `add` on a new Ratings gives exactly the same results.
+pub fn Ratings.counts(self) -> List<Count<Group, Item>> {
+  var counts = List<Count<Group, Item>>()
+  for group, members in @by_group {
+    for item, tally in members.tallies {
+      for rating in Int(@scale.worst)..=Int(@scale.best) {
+        count = tally.count(rating)
+        if count > 0 { counts.push(Count { group, item, rating, count }) }
+      }
+    }
+  }
+
+  counts
+}
 
 // What has been learned about a group, or none if it has no votes.
 pub fn Ratings.prior(self, group: Group) -> Prior? { @by_group.get(group)?.prior() }
