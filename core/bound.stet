@@ -41,8 +41,8 @@ pub fn lower_bound(tally: Tally, prior: Prior) -> Score {
 fn margin(tally: Tally, prior: Prior) -> Score {
   claim result >= 0
 
-  votes_in_score = F64(tally.votes) + prior.weight_in_votes()
-  group_share = prior.weight_in_votes() / votes_in_score
+  votes_in_score = F64(tally.votes) + F64(prior.weight)
+  group_share = F64(prior.weight) / votes_in_score
   vote_variance =
     (1.0 - group_share) * tally.variance() + group_share * prior.vote_deviation.powi(2)
 

@@ -35,7 +35,7 @@ test "about 95% or more of simulated items are at least as good as their bound" 
 
     prior = learned_from(tallies)
     for at, tally in tallies {
-      if F64(lower_bound(tally, prior).units) <= qualities[at] * F64(best * step) { covered += 1 }
+      if F64(lower_bound(tally, prior)) <= qualities[at] * F64(best) { covered += 1 }
     }
   }
 

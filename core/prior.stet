@@ -36,9 +36,7 @@ pub data Prior {
 }
 
 // The standard deviation of the items' true qualities, which is how much they really differ.
-pub fn Prior.item_deviation(self) -> F64 { @vote_deviation / @weight_in_votes().sqrt() }
-
-internal fn Prior.weight_in_votes(self) -> F64 { F64(@weight.units) / F64(one_vote) }
+pub fn Prior.item_deviation(self) -> F64 { @vote_deviation / F64(@weight).sqrt() }
 
 pub fn learn(cohorts: [Cohort], scale: Scale) -> Prior {
   require not cohorts.is_empty()

@@ -14,7 +14,7 @@ test "it recovers how much simulated items differ" {
   prior = learned_from(tallies)
   between = range * range / 3.0
   expect (prior.item_deviation() / between.sqrt()).is_near(1.0, 0.15)
-  expect (prior.weight_in_votes() * between / (0.25 - between)).is_near(1.0, 0.3)
+  expect (F64(prior.weight) * between / (0.25 - between)).is_near(1.0, 0.3)
   expect 0.48 <= prior.average <= 0.52
 }
 
@@ -25,7 +25,7 @@ test "with equal samples, it agrees with the analysis of variance" {
     List.filled(2000, tally_of([1, 1, 1, 0, 0])) + List.filled(2000, tally_of([0, 0, 1, 1, 1]))
   )
   expect prior.average == 3
-  expect prior.weight_in_votes().is_near(1.5, 0.005) and prior.vote_deviation.is_near(1.0, 0.001)
+  expect F64(prior.weight).is_near(1.5, 0.005) and prior.vote_deviation.is_near(1.0, 0.001)
 }
 
 test "items that are alike get a strong pull, and items that differ get a weak one" {
