@@ -1,0 +1,42 @@
+// The proofs cover the calls that return. These check that calls do, however lopsided the votes.
+
+import random
+import ratings { Ratings, Scale, five_stars, max_votes, pass_fail }
+
+const widest = Scale { worst: -1000, best: 1000 }
+
+test "groups with wildly different counts are ranked" {
+  scale = each(pass_fail, five_stars, Scale { worst: 999, best: 1000 }, widest)
+  var rng = random.new(each(0..60)), votes = Ratings<Int, Int>.new(scale)
+  for _ in 0..=rng.below(12) {
+    ends: List<Int> = [scale.worst, scale.best - 1, scale.best]
+    count = min(10.pow(rng.below(16)), max_votes - votes.votes_in(0))
+    votes.add(0, rng.below(5), ends[rng.below(3)], count)
+  }
+
+  rows = votes.ranking(0)
+  prior = votes.prior(0) else panic("the group has votes")
+  expect rows.sum(row => row.summary.votes) == votes.votes_in(0)
+  expect 0.0 <= prior.item_deviation() <= prior.vote_deviation <= F64(scale.span())
+
+  // The group's average is learned in floats, so its last place may be off by one.
+  expect rows.any(row => row.summary.average.units <= prior.average.units + 1)
+  expect rows.any(row => row.summary.average.units >= prior.average.units - 1)
+}
+
+test "a full group on the widest scale is summarized" {
+  var votes = Ratings<Int, Int>.new(widest)
+  for rating in [-1000, 1000] { votes.add(0, 0, rating, max_votes / 2) }
+  summary = votes.summary(0, 0) else panic("the item has votes")
+  expect summary.score == 0 and -0.0001 < summary.lower_bound < 0 and summary.is_divided
+}
+
+test "rare successes are told apart" {
+  var clicks = Ratings<Text, Int>.new(pass_fail)
+  for ad in 1..=5 {
+    clicks.add("banners", ad, 0, count: 100_000_000)
+    clicks.add("banners", ad, 1, count: 100 * ad)
+  }
+
+  expect clicks.ranking("banners").map(row => row.item) == [5, 4, 3, 2, 1]
+}
