@@ -15,3 +15,15 @@
 4. One five-star review never outranks hundreds of nearly perfect ones.
 5. A vote touches only its own count, and a call that's refused changes nothing.
 6. Results depend only on the votes that a group has now, and not on how they got there.
+
+## Other rules
+- Rule 2 compares items at one moment. A new vote also teaches the group, which can move any score.
+- An item or a group exists only while it has votes. The same item key in two groups is two items.
+- A group's weight is at least one vote. Where the votes can't tell how items differ (one item, one
+  vote each, or all votes alike) it's 10, and a group with little data leans toward that.
+- A score is never further from the item's average than the scale's span over the whole square root
+  of its votes, so an outstanding item in a uniform group keeps what it has earned.
+- A lower bound is the score less 1.645 standard errors, but no further below the item's average than
+  that same distance. Above all, it's at most the average after three more worst votes.
+- Ties in a ranking go to the higher score, then to more votes, then to the lesser key.
+- On a pass or fail scale, an item is divided if each outcome has at least 5 votes and 30% of all.
