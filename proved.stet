@@ -22,7 +22,9 @@ pub fn add_then_withdraw(
 // Within a group, more votes at the same average never mean a stronger pull.
 pub proof fn no_stronger_pull(ratings: Ratings<Text, Text>, group: Text, a: Text, b: Text) {
   claim if ratings.summary(group, a) is some(thin) and ratings.summary(group, b) is some(thick) {
-    if thin.average == thick.average and thin.votes <= thick.votes { thick.pull() <= thin.pull() }
+    if thin.average == thick.average and thin.votes <= thick.votes {
+      (thick.score - thick.average).abs() <= (thin.score - thin.average).abs()
+    }
   }
 
   prior = ratings.prior(group) else return

@@ -11,6 +11,7 @@ import ./core/score as scores
 import ./core/summary as summaries
 import ./core/tally as tallies
 
+// One end of a scale, from -1000 to 1000.
 pub type Rating = scales.Rating
 
 // The ratings that a vote may give, such as `Scale { worst: 0, best: 10 }`.
@@ -26,9 +27,15 @@ pub const max_votes = tallies.max_votes
 
 // An exact decimal with 12 places, in the scale's own units.
 pub type Score = scores.Score
+
+// An item's votes, average, adjusted score and lower bound, and whether opinion on it is divided.
 pub type Summary = summaries.Summary
+
+// What has been learned about a group, including how many votes its average counts for.
 pub type Prior = priors.Prior
 pub type Weight = scores.Weight
+
+// What a ranking goes by, and one of its rows.
 pub type Order = rankings.Order
 pub type Ranked<Item: Owned> = rankings.Ranked<Item>
 
@@ -143,6 +150,11 @@ pub fn Ratings.summary(self, group: Group, item: Item) -> Summary? {
       or found.group_average <= found.score <= found.average
   }
 
+  claim if result is some(found) {
+    tally = @by_group[group].tallies[item]
+    found.votes == tally.votes and found.average == scores.average(tally)
+  }
+
   claim if result is some(found) { found.group_average == @prior(group)?.average }
   claim if result is some(found) {
     scores.is_on_scale(found.lower_bound, @scale)
@@ -163,6 +175,15 @@ pub fn Ratings.ranking<Group: Key + Copy + Owned, Item: Key + Copy + Owned + Ord
   group: Group,
   by: Order = :lower_bound,
 ) -> List<Ranked<Item>> {
+  claim result.is_empty() == (@votes_in(group) == 0)
+  claim every at in 1..result.size {
+    (above, below) = (result[at - 1].summary, result[at].summary)
+    match by {
+      :lower_bound => above.lower_bound >= below.lower_bound
+      :score => above.score >= below.score
+    }
+  }
+
   members = @by_group.get(group) else return []
   rankings.rank(members, by)
 }

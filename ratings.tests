@@ -62,6 +62,7 @@ test "each group learns its own pull" {
   for group in ["alike", "varied"] { trials.add(group, 0, 1, count: 4) }
   expect trials.summary("alike", 0) is some(lucky) and 0.5 < lucky.score < 0.51
   expect trials.summary("varied", 0) is some(good) and 0.8 < good.score < 0.9
+  expect trials.summary("alike", 0) is some(found) and found.pull() == 1 - found.score
 }
 
 test "one five-star review ranks below hundreds of nearly perfect ones, in any company" {
