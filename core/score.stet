@@ -84,6 +84,7 @@ pub proof fn more_votes_pull_less(
   claim (adjusted(own, more, group, weight, scale) - own).abs()
     <= (adjusted(own, fewer, group, weight, scale) - own).abs()
 
+  // The pull and its limit are both quotients whose divisors grow with the votes.
   scaled_gap = (group - own).abs().units * weight.units
   quotient_shrinks(scaled_gap, weight.units + fewer * one_vote, weight.units + more * one_vote)
   prove fewer.isqrt() <= more.isqrt()

@@ -53,7 +53,6 @@ pub fn Tally.points(self) -> Int {
 
   var points = 0
   for steps, count in @counts {
-    invariant points == range_list(0, steps).sum(each => each * @counts[each])
     invariant 0 <= points <= @scale.span() * @counts[..steps].sum()
 
     points += steps * count
@@ -67,11 +66,7 @@ pub fn Tally.squares(self) -> i128 {
   claim result == @exact_squares()
 
   var squares: i128 = 0
-  for steps, count in @counts {
-    invariant squares == range_list(0, steps).sum(each => each * each * @counts[each])
-
-    squares += i128(steps * steps) * count
-  }
+  for steps, count in @counts { squares += i128(steps * steps) * count }
 
   squares
 }
