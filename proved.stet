@@ -47,3 +47,18 @@ pub proof fn tiny_samples_lose(ratings: Ratings<Text, Text>, group: Text, a: Tex
     }
   }
 }
+
+// So the default ranking lists the large sample above the tiny one.
+pub proof fn tiny_samples_rank_lower(ratings: Ratings<Text, Text>, group: Text, a: Size, b: Size) {
+  spec top_tenth = tenths_up(ratings.scale, 9)
+
+  claim if ratings.ranking(group) returns rows and a < rows.size and b < rows.size {
+    (thin, thick) = (rows[a].summary, rows[b].summary)
+    if thin.votes <= 10 and thick.votes >= 100 and thick.average.units >= top_tenth { b < a }
+  }
+
+  rows = ratings.ranking(group)
+  if a < rows.size and b < rows.size {
+    tiny_samples_lose(ratings, group, rows[a].item, rows[b].item)
+  }
+}

@@ -176,11 +176,23 @@ pub fn Ratings.ranking<Group: Key + Copy + Owned, Item: Key + Copy + Owned + Ord
   by: Order = :lower_bound,
 ) -> List<Ranked<Item>> {
   claim result.is_empty() == (@votes_in(group) == 0)
-  claim every at in 1..result.size {
-    (above, below) = (result[at - 1].summary, result[at].summary)
-    match by {
-      :lower_bound => above.lower_bound >= below.lower_bound
-      :score => above.score >= below.score
+
+  // Each item that has votes is listed once, with its own summary, and nothing else is.
+  claim result.all_distinct(row => row.item)
+  claim every item: Item, rating: Int {
+    if @count(group, item, rating) > 0 {
+      any row in result { row.item == item }
+    }
+  }
+
+  claim every row in result { @summary(group, row.item) == row.summary }
+  claim every later in 0..result.size {
+    every earlier in 0..later {
+      (above, below) = (result[earlier].summary, result[later].summary)
+      match by {
+        :lower_bound => above.lower_bound >= below.lower_bound
+        :score => above.score >= below.score
+      }
     }
   }
 

@@ -17,8 +17,19 @@ pub fn rank<Item: Key + Copy + Owned + Ordered>(
   require group.votes > 0
 
   claim result.size == group.tallies.size
-  claim every at in 1..result.size {
-    measure(result[at - 1].summary, order) >= measure(result[at].summary, order)
+  claim result.all_distinct(row => row.item)
+  claim every item, _ in group.tallies {
+    any row in result { row.item == item }
+  }
+
+  claim every row in result {
+    group.tallies.get(row.item) is some(tally) and row.summary == summarize(tally, group.prior())
+  }
+
+  claim every later in 0..result.size {
+    every earlier in 0..later {
+      measure(result[earlier].summary, order) >= measure(result[later].summary, order)
+    }
   }
 
   prior = group.prior()
