@@ -2,7 +2,7 @@
 
 import ./core/bound { tenths_up }
 import ./core/score { more_votes_pull_less }
-import ./ratings { Ratings }
+import ./ratings { Ratings, five_stars }
 
 // A vote that was accepted can always be withdrawn, which restores every count.
 pub fn add_then_withdraw(
@@ -61,4 +61,32 @@ pub proof fn tiny_samples_rank_lower(ratings: Ratings<Text, Text>, group: Text, 
   if a < rows.size and b < rows.size {
     tiny_samples_lose(ratings, group, rows[a].item, rows[b].item)
   }
+}
+
+// The spec's own example, from the votes to the list, with none of the package's arithmetic in its
+// terms. Both items are listed, and a lone review is below 100 or more that average 4.6 stars.
+pub proof fn one_review_never_outranks_hundreds(
+  ratings: Ratings<Text, Text>,
+  group: Text,
+  lucky: Text,
+  loved: Text,
+) {
+  require ratings.scale == five_stars, ratings.votes_between(group, lucky, 1, 5) == 1
+  require ratings.votes_between(group, loved, 1, 5) >= 100
+  require 10 * ratings.sum_of_ratings(group, loved)
+    >= 46 * ratings.votes_between(group, loved, 1, 5)
+
+  claim if ratings.ranking(group) returns rows {
+    rows.find_where(row => row.item == loved) is some(above)
+      and rows.find_where(row => row.item == lucky) is some(below)
+      and above < below
+  }
+
+  rows = ratings.ranking(group)
+  above = rows.find_where(row => row.item == loved) else return
+  below = rows.find_where(row => row.item == lucky) else return
+  prove rows[below].summary.votes == 1
+  prove rows[above].summary.votes == ratings.votes_between(group, loved, 1, 5)
+  prove rows[above].summary.average >= 4.6
+  tiny_samples_rank_lower(ratings, group, below, above)
 }

@@ -150,9 +150,14 @@ pub fn Ratings.summary(self, group: Group, item: Item) -> Summary? {
       or found.group_average <= found.score <= found.average
   }
 
+  // The votes and their average are those of the item's counts, to the nearest unit.
   claim if result is some(found) {
-    tally = @by_group[group].tallies[item]
-    found.votes == tally.votes and found.average == scores.average(tally)
+    found.votes > 0 and found.votes == @votes_between(group, item, @scale.worst, @scale.best)
+  }
+
+  claim if result is some(found) {
+    exact = @sum_of_ratings(group, item) * scores.step
+    2 * (found.average.units * found.votes - exact).abs() <= found.votes
   }
 
   claim if result is some(found) { found.group_average == @prior(group)?.average }
@@ -162,7 +167,16 @@ pub fn Ratings.summary(self, group: Group, item: Item) -> Summary? {
   }
 
   members = try @by_group.get(group)
-  summaries.summarize(try members.tallies.get(item), members.prior())
+  tally = try members.tallies.get(item)
+
+  prove every rating: Int { @count(group, item, rating) == tally.count(rating) }
+  prove @votes_between(group, item, @scale.worst, @scale.best)
+    == tally.votes_between(@scale.worst, @scale.best)
+  prove @sum_of_ratings(group, item) == tally.sum_of_ratings(@scale.best)
+  proof tallies.totals_match_counts(tally)
+  proof scores.average_matches_counts(tally)
+
+  summaries.summarize(tally, members.prior())
 }
 
 // Every item of a group that has votes, best first. It learns from the group just once, so it's
@@ -231,4 +245,20 @@ pub spec fn Ratings.differs_by(
       @count(g, i, r) - before.count(g, i, r)
         == if g == group and i == item and r == rating { change } else { 0 }
     }
+}
+
+// How many of an item's votes give a rating from `low` to `high`, inclusive.
+pub spec fn Ratings.votes_between(
+  self,
+  group: Group,
+  item: Item,
+  low: Rating,
+  high: Rating,
+) -> Int {
+  range_list(low, high + 1).sum(rating => @count(group, item, rating))
+}
+
+// The total of the ratings that an item's votes give.
+pub spec fn Ratings.sum_of_ratings(self, group: Group, item: Item) -> Int {
+  range_list(@scale.worst, @scale.best + 1).sum(rating => rating * @count(group, item, rating))
 }

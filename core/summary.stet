@@ -25,6 +25,8 @@ pub fn Summary.pull(self) -> Score { (@score - @average).abs() }
 pub fn summarize(tally: Tally, prior: Prior) -> Summary {
   require tally.votes > 0, is_on_scale(prior.average, tally.scale)
 
+  claim result.votes == tally.votes and result.average == average(tally)
+
   own = average(tally)
   score = adjusted(own, tally.votes, prior.average, prior.weight, tally.scale)
   Summary {

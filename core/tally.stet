@@ -1,6 +1,6 @@
 // One item's votes, as a count for each level of the scale.
 
-import ./scale { Scale }
+import ./scale { Rating, Scale }
 
 // The most votes that a group can hold, and so the most that one item can.
 pub const max_votes = 1_000_000_000_000_000
@@ -85,4 +85,47 @@ pub spec fn Tally.exact_points(self) -> Int {
 
 pub spec fn Tally.exact_squares(self) -> Int {
   range_list(0, @counts.size).sum(steps => steps * steps * @counts[steps])
+}
+
+// This and `sum_of_ratings` are stated by `count` alone, which is all that users see of a tally.
+pub spec fn Tally.votes_between(self, low: Rating, high: Rating) -> Int {
+  range_list(low, high + 1).sum(rating => @count(rating))
+}
+
+// The total of the ratings that the votes give, leaving out those above `high`.
+pub spec fn Tally.sum_of_ratings(self, high: Rating) -> Int {
+  range_list(@scale.worst, high + 1).sum(rating => rating * @count(rating))
+}
+
+pub proof fn totals_match_counts(tally: Tally) {
+  claim tally.votes_between(tally.scale.worst, tally.scale.best) == tally.votes
+  claim tally.sum_of_ratings(tally.scale.best)
+    == tally.exact_points() + tally.scale.worst * tally.votes
+
+  votes_match_counts(tally, tally.scale.worst, tally.scale.best)
+  points_match_counts(tally, tally.scale.best)
+}
+
+proof fn votes_match_counts(tally: Tally, low: Rating, high: Rating) {
+  require tally.scale.worst <= low <= high <= tally.scale.best
+
+  claim tally.votes_between(low, high)
+    == tally.counts[low - tally.scale.worst..=high - tally.scale.worst].sum()
+  decreases high - low
+
+  if low < high { votes_match_counts(tally, low, high - 1) }
+}
+
+proof fn points_match_counts(tally: Tally, high: Rating) {
+  require tally.scale.has(high)
+
+  spec levels = high - tally.scale.worst + 1
+
+  claim tally.sum_of_ratings(high)
+    == range_list(0, levels).sum(steps => steps * tally.counts[steps])
+      + tally.scale.worst * tally.counts[..levels].sum()
+
+  decreases high - tally.scale.worst
+
+  if high > tally.scale.worst { points_match_counts(tally, high - 1) }
 }
