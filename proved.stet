@@ -2,7 +2,7 @@
 
 import ./core/bound { tenths_up }
 import ./core/score { more_votes_pull_less }
-import ./ratings { Ratings, five_stars }
+import ./ratings { Ratings, five_stars, is_listed }
 
 // A vote that was accepted can always be withdrawn, which restores every count.
 pub fn add_then_withdraw(
@@ -17,6 +17,26 @@ pub fn add_then_withdraw(
 
   ratings.add(group, item, rating, count) catch _ { return }
   ratings.withdraw(group, item, rating, count)
+}
+
+// Adding the saved counts to a new Ratings gives it every count that the old one had.
+pub fn save_then_restore(ratings: Ratings<Text, Text>) -> Ratings<Text, Text> {
+  claim if succeeds {
+    every g: Text, i: Text, r: Int { result.count(g, i, r) == ratings.count(g, i, r) }
+  }
+
+  saved = ratings.counts()
+  var restored = Ratings<Text, Text>.new(ratings.scale)
+  for at, row in saved {
+    invariant every g: Text, i: Text, r: Int {
+      restored.count(g, i, r)
+        == if is_listed(saved[..at], g, i, r) { ratings.count(g, i, r) } else { 0 }
+    }
+
+    restored.add(row.group, row.item, row.rating, row.count)
+  }
+
+  restored
 }
 
 // Within a group, more votes at the same average never mean a stronger pull.

@@ -126,10 +126,32 @@ pub fn Ratings.votes_in(self, group: Group) -> Int { @by_group.get(group)?.votes
 // Every count that isn't 0, in no particular order. These are all that has to be saved, since
 // passing each to `add` on a new Ratings gives exactly the same results.
 pub fn Ratings.counts(self) -> List<Count<Group, Item>> {
+  claim @agrees_with(result)
+  claim every g: Group, i: Item, r: Int { is_listed(result, g, i, r) == (@count(g, i, r) > 0) }
+
   var counts = List<Count<Group, Item>>()
   for group, members in @by_group {
+    invariant @agrees_with(counts)
+    invariant every g: Group, i: Item, r: Int {
+      is_listed(counts, g, i, r) == (@count(g, i, r) > 0 and not _rest.has(g))
+    }
+
+    spec before_group = counts
     for item, tally in members.tallies {
-      for rating in Int(@scale.worst)..=Int(@scale.best) {
+      invariant @agrees_with(counts)
+      invariant every g: Group, i: Item, r: Int {
+        is_new = g == group and not _rest.has(i) and @count(g, i, r) > 0
+        is_listed(counts, g, i, r) == (is_new or is_listed(before_group, g, i, r))
+      }
+
+      spec before_item = counts
+      for rating in Int(@scale.worst)..@scale.best + 1 {
+        invariant @agrees_with(counts)
+        invariant every g: Group, i: Item, r: Int {
+          is_new = g == group and i == item and r < rating and @count(g, i, r) > 0
+          is_listed(counts, g, i, r) == (is_new or is_listed(before_item, g, i, r))
+        }
+
         count = tally.count(rating)
         if count > 0 { counts.push(Count { group, item, rating, count }) }
       }
@@ -261,4 +283,23 @@ pub spec fn Ratings.votes_between(
 // The total of the ratings that an item's votes give.
 pub spec fn Ratings.sum_of_ratings(self, group: Group, item: Item) -> Int {
   range_list(@scale.worst, @scale.best + 1).sum(rating => rating * @count(group, item, rating))
+}
+
+// Whether each row gives a true count that isn't 0, and no two are for the same item and rating.
+pub spec fn Ratings.agrees_with(self, counts: [Count<Group, Item>]) -> Bool {
+  counts.all_distinct(row => (row.group, row.item, row.rating)) and every row in counts {
+    0 < row.count and row.count == @count(row.group, row.item, row.rating)
+  }
+}
+
+// Whether there's a row for this item and rating.
+pub spec fn is_listed<Group: Key + Copy + Owned, Item: Key + Copy + Owned>(
+  counts: [Count<Group, Item>],
+  group: Group,
+  item: Item,
+  rating: Int,
+) -> Bool {
+  any row in counts {
+    row.group == group and row.item == item and row.rating == rating
+  }
 }

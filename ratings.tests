@@ -41,6 +41,21 @@ fn Ratings.stock(edit self, group: Group, item: Item, counts: [Int]) {
   for steps, count in counts { @add(group, item, @scale.worst + steps, count) }
 }
 
+test "the saved counts are those that aren't 0, each once" {
+  var reviews = Ratings<Text, Text>.new(five_stars)
+  expect reviews.counts().is_empty()
+  reviews.stock("kettles", "Aria", [2, 0, 1, 0, 7])
+  reviews.stock("kettles", "Brio", [0, 1, 0, 0, 0])
+  reviews.add("toasters", "Aria", 5, count: max_votes)
+  reviews.withdraw("kettles", "Aria", 3)
+  reviews.withdraw("kettles", "Brio", 2)
+  expect reviews.counts().sorted_by(row => row.count) == [
+    Count { group: "kettles", item: "Aria", rating: 1, count: 2 },
+    Count { group: "kettles", item: "Aria", rating: 5, count: 7 },
+    Count { group: "toasters", item: "Aria", rating: 5, count: max_votes },
+  ]
+}
+
 test "there are no scores without votes" {
   var reviews = Ratings<Text, Text>.new(five_stars)
   reviews.add("kettles", "Aria", 5, count: 0)
