@@ -2,7 +2,7 @@
 
 import ./core/bound { tenths_up }
 import ./core/score { more_votes_pull_less }
-import ./ratings { Ratings, five_stars, is_listed }
+import ./ratings { Ratings, five_stars, is_listed, votes_listed }
 
 // A vote that was accepted can always be withdrawn, which restores every count.
 pub fn add_then_withdraw(
@@ -14,16 +14,16 @@ pub fn add_then_withdraw(
 ) {
   claim succeeds
   claim every g: Text, i: Text, r: Int { ratings.count(g, i, r) == (old ratings).count(g, i, r) }
+  claim every g: Text { ratings.votes_in(g) == (old ratings).votes_in(g) }
 
   ratings.add(group, item, rating, count) catch _ { return }
   ratings.withdraw(group, item, rating, count)
 }
 
-// Adding the saved counts to a new Ratings gives it every count that the old one had.
+// A new Ratings accepts all of the saved counts, and then has every count that the old one had.
 pub fn save_then_restore(ratings: Ratings<Text, Text>) -> Ratings<Text, Text> {
-  claim if succeeds {
-    every g: Text, i: Text, r: Int { result.count(g, i, r) == ratings.count(g, i, r) }
-  }
+  claim succeeds
+    and every g: Text, i: Text, r: Int { result.count(g, i, r) == ratings.count(g, i, r) }
 
   saved = ratings.counts()
   var restored = Ratings<Text, Text>.new(ratings.scale)
@@ -32,6 +32,11 @@ pub fn save_then_restore(ratings: Ratings<Text, Text>) -> Ratings<Text, Text> {
       restored.count(g, i, r)
         == if is_listed(saved[..at], g, i, r) { ratings.count(g, i, r) } else { 0 }
     }
+
+    invariant restored.scale == ratings.scale
+    invariant every g: Text { restored.votes_in(g) == votes_listed(saved[..at], g) }
+
+    prove votes_listed(saved[..at + 1], row.group) <= votes_listed(saved, row.group)
 
     restored.add(row.group, row.item, row.rating, row.count)
   }

@@ -103,6 +103,7 @@ pub fn Ratings.withdraw(edit self, group: Group, item: Item, rating: Int, count:
 pub fn Ratings.change(edit self, group: Group, item: Item, from: Int, to: Int) fails Refusal {
   claim succeeds == (@scale.has(to) and (old self).count(group, item, from) > 0)
   claim if fails { identical(self, old self) }
+  claim @scale == old @scale and every g: Group { @votes_in(g) == (old self).votes_in(g) }
   claim if succeeds {
     every g: Group, i: Item, r: Int {
       @count(g, i, r) + (if g == group and i == item and r == from { 1 } else { 0 })
@@ -128,12 +129,17 @@ pub fn Ratings.votes_in(self, group: Group) -> Int { @by_group.get(group)?.votes
 pub fn Ratings.counts(self) -> List<Count<Group, Item>> {
   claim @agrees_with(result)
   claim every g: Group, i: Item, r: Int { is_listed(result, g, i, r) == (@count(g, i, r) > 0) }
+  claim every g: Group { votes_listed(result, g) == @votes_in(g) }
 
   var counts = List<Count<Group, Item>>()
   for group, members in @by_group {
     invariant @agrees_with(counts)
     invariant every g: Group, i: Item, r: Int {
       is_listed(counts, g, i, r) == (@count(g, i, r) > 0 and not _rest.has(g))
+    }
+
+    invariant every g: Group {
+      votes_listed(counts, g) == if _rest.has(g) { 0 } else { @votes_in(g) }
     }
 
     spec before_group = counts
@@ -144,12 +150,24 @@ pub fn Ratings.counts(self) -> List<Count<Group, Item>> {
         is_listed(counts, g, i, r) == (is_new or is_listed(before_group, g, i, r))
       }
 
+      invariant every g: Group {
+        done = members.votes - _rest.entry_list().sum(left => left.value.votes)
+        votes_listed(counts, g) - votes_listed(before_group, g) == if g == group { done } else { 0 }
+      }
+
+      proof tallies.totals_match_counts(tally)
       spec before_item = counts
       for rating in Int(@scale.worst)..@scale.best + 1 {
         invariant @agrees_with(counts)
         invariant every g: Group, i: Item, r: Int {
           is_new = g == group and i == item and r < rating and @count(g, i, r) > 0
           is_listed(counts, g, i, r) == (is_new or is_listed(before_item, g, i, r))
+        }
+
+        invariant every g: Group {
+          done = range_list(@scale.worst, rating).sum(r => tally.count(r))
+          votes_listed(counts, g) - votes_listed(before_item, g)
+            == if g == group { done } else { 0 }
         }
 
         count = tally.count(rating)
@@ -252,7 +270,8 @@ fn Ratings.adjust(edit self, group: Group, item: Item, rating: Int, change: Int)
   if members.votes == 0 { @by_group.swap_remove(group) }
 }
 
-// Whether one count has moved by `change` since `before`, and every other count is as it was.
+// Whether one count and its group's total have moved by `change` since `before`, and nothing else
+// has.
 pub spec fn Ratings.differs_by(
   self,
   before: Ratings<Group, Item>,
@@ -262,7 +281,9 @@ pub spec fn Ratings.differs_by(
   change: Int,
 ) -> Bool {
   @scale == before.scale
-    and @votes_in(group) == before.votes_in(group) + change
+    and every g: Group {
+      @votes_in(g) - before.votes_in(g) == if g == group { change } else { 0 }
+    }
     and every g: Group, i: Item, r: Int {
       @count(g, i, r) - before.count(g, i, r)
         == if g == group and i == item and r == rating { change } else { 0 }
@@ -302,4 +323,12 @@ pub spec fn is_listed<Group: Key + Copy + Owned, Item: Key + Copy + Owned>(
   any row in counts {
     row.group == group and row.item == item and row.rating == rating
   }
+}
+
+// How many votes the rows give a group in all.
+pub spec fn votes_listed<Group: Key + Copy + Owned, Item: Key + Copy + Owned>(
+  counts: [Count<Group, Item>],
+  group: Group,
+) -> Int {
+  counts.sum(row => if row.group == group { row.count } else { 0 })
 }
