@@ -241,13 +241,7 @@ pub fn Ratings.ranking<Group: Key + Copy + Owned, Item: Key + Copy + Owned + Ord
 
   claim every row in result { @summary(group, row.item) == row.summary }
   claim every later in 0..result.size {
-    every earlier in 0..later {
-      (above, below) = (result[earlier].summary, result[later].summary)
-      match by {
-        :lower_bound => above.lower_bound >= below.lower_bound
-        :score => above.score >= below.score
-      }
-    }
+    every earlier in 0..later { rankings.ranks_above(result[earlier], result[later], by) }
   }
 
   members = @by_group.get(group) else return []

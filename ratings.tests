@@ -106,3 +106,16 @@ test "ties go to more votes, and then to the lesser key" {
   for item in [3, 1, 2, 2] { trials.add("mirrors", item, 1) }
   expect trials.ranking("mirrors", by: :score).map(row => row.item) == [2, 1, 3]
 }
+
+test "equal lower bounds go to the higher score, before votes or keys" {
+  // Items that always fail all have a bound of 0, and fewer failures leave more hope.
+  var trials = Ratings<Text, Int>.new(pass_fail)
+  for (item, failures) in [(4, 2), (1, 30), (3, 2), (2, 9)] {
+    trials.add("mirrors", item, 0, failures)
+  }
+
+  trials.stock("mirrors", 5, [10, 90])
+  rows = trials.ranking("mirrors")
+  expect rows[1..].all(row => row.summary.lower_bound == 0)
+  expect rows.map(row => row.item) == [5, 3, 4, 2, 1]
+}

@@ -27,9 +27,7 @@ pub fn rank<Item: Key + Copy + Owned + Ordered>(
   }
 
   claim every later in 0..result.size {
-    every earlier in 0..later {
-      measure(result[earlier].summary, order) >= measure(result[later].summary, order)
-    }
+    every earlier in 0..later { ranks_above(result[earlier], result[later], order) }
   }
 
   prior = group.prior()
@@ -51,4 +49,20 @@ fn measure(summary: Summary, order: Order) -> Score {
     :lower_bound => summary.lower_bound
     :score => summary.score
   }
+}
+
+// The order that users are promised. It shares nothing with `merit`, so that it can check it.
+pub spec fn ranks_above<Item: Key + Copy + Owned + Ordered>(
+  a: Ranked<Item>,
+  b: Ranked<Item>,
+  order: Order,
+) -> Bool {
+  (ours, theirs) = (a.summary, b.summary)
+  if order == :lower_bound and ours.lower_bound != theirs.lower_bound {
+    return ours.lower_bound > theirs.lower_bound
+  }
+
+  if ours.score != theirs.score { return ours.score > theirs.score }
+  if ours.votes != theirs.votes { return ours.votes > theirs.votes }
+  a.item < b.item
 }
