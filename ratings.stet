@@ -3,6 +3,7 @@
 
 pub module
 
+import ./core/divided { has_two_camps }
 import ./core/group as groups
 import ./core/prior as priors
 import ./core/ranking as rankings
@@ -204,6 +205,10 @@ pub fn Ratings.summary(self, group: Group, item: Item) -> Summary? {
   claim if result is some(found) {
     scores.is_on_scale(found.lower_bound, @scale)
       and found.lower_bound <= min(found.score, found.average)
+  }
+
+  claim if result is some(found) {
+    found.is_divided == has_two_camps(@by_group[group].tallies[item])
   }
 
   members = try @by_group.get(group)

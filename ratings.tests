@@ -80,6 +80,23 @@ test "each group learns its own pull" {
   expect trials.summary("alike", 0) is some(found) and found.pull() == 1 - found.score
 }
 
+test "a summary and a ranking flag an item as divided right up to each threshold" {
+  (counts, is_divided) = each(
+    ([5, 0, 0, 0, 5], true),
+    ([3, 2, 0, 1, 4], true),
+    ([4, 0, 0, 0, 6], false),
+    ([30, 0, 0, 0, 70], true),
+    ([299, 0, 0, 0, 701], false),
+    ([8, 0, 3, 0, 9], true),
+    ([400, 0, 151, 0, 449], false),
+  )
+  var reviews = Ratings<Text, Text>.new(five_stars)
+  reviews.stock("kettles", "Aria", counts)
+  reviews.stock("kettles", "mirror image", counts.reversed())
+  expect reviews.summary("kettles", "Aria")?.is_divided == is_divided
+  expect reviews.ranking("kettles").map(row => row.summary.is_divided) == [is_divided, is_divided]
+}
+
 test "one five-star review ranks below hundreds of nearly perfect ones, in any company" {
   var reviews = Ratings<Text, Text>.new(five_stars)
   reviews.add("kettles", "lucky", 5)

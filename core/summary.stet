@@ -1,7 +1,7 @@
 // What's reported about an item, given its votes and what was learned from its group.
 
 import ./bound { lower_bound }
-import ./divided { is_divided }
+import ./divided { has_two_camps, is_divided }
 import ./prior { Prior }
 import ./score { Score, adjusted, average, is_on_scale }
 import ./tally { Tally }
@@ -26,6 +26,7 @@ pub fn summarize(tally: Tally, prior: Prior) -> Summary {
   require tally.votes > 0, is_on_scale(prior.average, tally.scale)
 
   claim result.votes == tally.votes and result.average == average(tally)
+  claim result.is_divided == has_two_camps(tally)
 
   own = average(tally)
   score = adjusted(own, tally.votes, prior.average, prior.weight, tally.scale)

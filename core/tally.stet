@@ -30,6 +30,8 @@ pub fn Tally.count(self, rating: Int) -> Votes {
 pub fn Tally.count_between(self, low: Int, high: Int) -> Votes {
   require @scale.worst <= low <= high <= @scale.best
 
+  claim result == @votes_between(low, high) by { votes_match_counts(self, low, high) }
+
   @counts[low - @scale.worst..=high - @scale.worst].sum()
 }
 
