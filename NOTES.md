@@ -5,6 +5,10 @@
   of nearly perfect ones, and each score to lie between the item's average and its group's. In a
   group of just those two items, the second forces the lone review's *score* to be the higher. So a
   ranking goes by the lower bound unless the caller asks for the score.
+- **Should a lower bound hold for each item, or only for most of a group's?** The spec just says
+  "cautious". It holds for each, so a good group can't lift a bound above what the item's own votes
+  support. The price is that newcomers start low in the default ranking: one five-star review has a
+  bound of at most 1.16, and nine have at most 3.87.
 - **Should the package know who voted?** The spec only speaks of counts, so it doesn't. The caller
   names the old rating to change or withdraw a vote, and stops people from voting twice.
 
@@ -24,6 +28,8 @@
 - A score is never further from the item's average than the scale's span over the whole square root
   of its votes, so an outstanding item in a uniform group keeps what it has earned.
 - A lower bound is the score less 1.645 standard errors, but no further below the item's average than
-  that same distance. Above all, it's at most the average after three more worst votes.
+  that same distance. Within that distance, it's no higher than the 95% confidence limit of the item's
+  own votes (Clopper-Pearson, approximated). Above all, it's at most the average after three more worst
+  votes.
 - Ties in a ranking go to the higher score, then to more votes, then to the lesser key.
 - On a pass or fail scale, an item is divided if each outcome has at least 5 votes and 30% of all.

@@ -3,6 +3,7 @@
 
 pub module
 
+import ./core/bound { bound_by_own_votes }
 import ./core/divided { has_two_camps }
 import ./core/group as groups
 import ./core/prior as priors
@@ -209,6 +210,10 @@ pub fn Ratings.summary(self, group: Group, item: Item) -> Summary? {
 
   claim if result is some(found) {
     found.is_divided == has_two_camps(@by_group[group].tallies[item])
+  }
+
+  claim if result is some(found) {
+    found.lower_bound <= bound_by_own_votes(@by_group[group].tallies[item])
   }
 
   members = try @by_group.get(group)

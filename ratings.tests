@@ -136,3 +136,12 @@ test "equal lower bounds go to the higher score, before votes or keys" {
   expect rows[1..].all(row => row.summary.lower_bound == 0)
   expect rows.map(row => row.item) == [5, 3, 4, 2, 1]
 }
+
+test "the README's example prints what it says" {
+  var reviews = Ratings<Text, Text>.new(five_stars)
+  reviews.stock("kettles", "Aria", [0, 0, 0, 30, 270])
+  reviews.add("kettles", "Brio", 5)
+  expect reviews.ranking("kettles")
+      .map(row => "{row.item} {F64(row.summary.lower_bound).to_fixed(2)}")
+    == ["Aria 4.85", "Brio 1.16"]
+}

@@ -1,4 +1,5 @@
-// A cautious lower bound on an item's true quality, which aims to be right 95% of the time.
+// A cautious lower bound on an item's true quality, which aims to be right 95% of the time for
+// each item, even one that's unlike the rest of its group.
 
 import ./prior { Prior }
 import ./scale { Scale }
@@ -17,6 +18,7 @@ pub fn lower_bound(tally: Tally, prior: Prior) -> Score {
 
   claim is_on_scale(result, tally.scale)
   claim result <= average(tally)
+  claim result <= bound_by_own_votes(tally)
 
   // Whatever the group is like, only a large sample gets near the top of the scale.
   claim if tally.votes <= 10 { result.units < tenths_up(tally.scale, 8) }
@@ -34,7 +36,47 @@ pub fn lower_bound(tally: Tally, prior: Prior) -> Score {
   // A poor group can't take away what the item's own votes establish, and a good or unanimous one
   // can't vouch for more than they do.
   likely = max(score - margin(tally, prior), own - reach_of_chance(tally.scale, tally.votes))
-  likely.clamp(Score.units(tally.scale.worst * step), average_after_bad_luck(tally))
+  likely.clamp(Score.units(tally.scale.worst * step), bound_by_own_votes(tally))
+}
+
+// The highest bound that the item can have in any group.
+pub fn bound_by_own_votes(tally: Tally) -> Score {
+  require tally.votes > 0
+
+  claim is_on_scale(result, tally.scale) and result <= average(tally)
+
+  established = average(tally) - reach_of_chance(tally.scale, tally.votes)
+  min(max(confidence_limit(tally), established), average_after_bad_luck(tally))
+}
+
+// The lowest quality at which votes this good would still turn up 5% of the time.
+//
+// The votes are treated as trials that each win a prize or nothing, with the same mean and
+// variance. For pass or fail, that's just what they are.
+fn confidence_limit(tally: Tally) -> Score {
+  claim result.units >= tally.scale.worst * step
+
+  points = F64(tally.points())
+  if points == 0.0 { return Score.units(tally.scale.worst * step) }
+
+  prize = F64(tally.squares()) / points
+  wins = points / prize
+  losses = max(F64(tally.votes) - wins, 0.0)  // Rounding can put the wins just above the votes.
+  rate = lowest_likely_rate(wins, losses)
+  above_worst = (rate * prize * F64(step)).to_int(low: 0) else panic("a rate is from 0 to 1")
+  Score.units(tally.scale.worst * step + above_worst)
+}
+
+// The Clopper-Pearson limit for a success rate, by Paulson's approximation, in which the cube roots
+// of gamma variables are normal. It needs at least one win. Wilson's simpler limit would hold as
+// little as 84% of the time where wins are rare.
+fn lowest_likely_rate(wins: F64, losses: F64) -> F64 {
+  (win_variance, loss_variance) = (1.0 / (9.0 * wins), 1.0 / (9.0 * (losses + 1.0)))
+  (win_mean, loss_mean) = (1.0 - win_variance, 1.0 - loss_variance)
+  divisor = loss_mean.powi(2) - standard_errors.powi(2) * loss_variance
+  deviation = (win_mean.powi(2) * loss_variance + divisor * win_variance).sqrt()
+  fewest_wins = wins * ((win_mean * loss_mean - standard_errors * deviation) / divisor).powi(3)
+  fewest_wins / (fewest_wins + losses + 1.0)
 }
 
 // How far below its adjusted score the item's true quality could be, if the model is right.

@@ -4,14 +4,26 @@ import ./samples { drawn_tally, learned_from, tally_of }
 const typical = Prior { average: 4, weight: 20, vote_deviation: 1.0, evidence: 4.0 }
 
 test "with plenty of votes, the bound is 1.645 standard errors below the score" {
-  // The score is 4, and its variance is 1 / 100 + 0.2² / 4.
-  expect lower_bound(tally_of([0, 0, 40, 0, 40]), typical).round(4, :half_even) == 3.7674
+  // The score is 4, and its variance is 1 / 100 + 0.2² / 2.
+  doubtful = Prior { ..typical, evidence: 2.0 }
+  expect lower_bound(tally_of([0, 0, 40, 0, 40]), doubtful).round(4, :half_even) == 3.7151
+
+  // Here that would be 3.7674, which is more than the item's own votes support.
+  expect lower_bound(tally_of([0, 0, 40, 0, 40]), typical).round(4, :half_even) == 3.7561
 }
 
 test "a perfect group can't vouch for a few perfect votes" {
   perfect = Prior { average: 5, weight: 1000, vote_deviation: 0.0, evidence: 1e6 }
-  expect lower_bound(tally_of([0, 0, 0, 0, 1]), perfect) == 2
-  expect lower_bound(tally_of([0, 0, 0, 0, 9]), perfect) == 4
+  expect lower_bound(tally_of([0, 0, 0, 0, 1]), perfect).round(4, :half_even) == 1.1605
+  expect lower_bound(tally_of([0, 0, 0, 0, 9]), perfect).round(4, :half_even) == 3.8732
+
+  // This is the average after three more one-star votes.
+  expect lower_bound(tally_of([0, 0, 0, 0, 997]), perfect) == 4.988
+}
+
+test "the limit on a success rate is close to the exact Clopper-Pearson one" {
+  (wins, losses, exact) = each((70, 30, 0.61578), (6, 194, 0.01314), (970, 30, 0.95953))
+  expect F64(confidence_limit(tally_of([losses, wins], worst: 0))).is_near(exact, 0.00002)
 }
 
 test "a poor group can't sink many good votes" {

@@ -13,7 +13,7 @@ pub data Summary {
   group_average: Score,
   // The adjusted score, which is the best guess at the item's true quality.
   score: Score,
-  // The item's true quality is at least this, about 95 times in 100 or more.
+  // The item's true quality is at least this, about 95 times in 100 or more, in any group.
   lower_bound: Score,
   // Whether the votes form two large camps, at opposite ends of the scale.
   is_divided: Bool,
