@@ -53,3 +53,53 @@ test "about 95% or more of simulated items are at least as good as their bound" 
 
   expect covered >= 1880  // This is 95%, less two standard errors of the simulation.
 }
+
+// No group can lift a bound above `bound_by_own_votes`, so these two tests hold in any group.
+test "a success rate's bound holds about 95% of the time, whatever the rate" {
+  for votes in 1..=100 { expect_coverage(votes, best: 1, low: 0, high: 1) }
+  for votes in [200, 1000] { expect_coverage(votes, best: 1, low: 0, high: 1) }
+}
+
+test "so does that of an item whose votes are any mix of two ratings" {
+  votes = each(1, 2, 3, 4, 5, 9, 16, 50, 100)
+  for high in 1..=4 {
+    for low in 0..high { expect_coverage(votes, best: 4, low, high) }
+  }
+}
+
+// Works out how often the bound is too high, for an item whose votes are each `low` or `high`.
+// That's likeliest when its quality is just under one of the bounds that it can get, so each of
+// those is tried.
+fn expect_coverage(votes: Int, best: Int, low: Int, high: Int) {
+  bounds = List.filled_by(votes + 1, highs => {
+    var counts = List.filled(best + 1, 0)
+    counts[low] = votes - highs
+    counts[high] = highs
+    F64(bound_by_own_votes(tally_of(counts, worst: 0)))
+  })
+
+  for quality in bounds.filter(bound => bound > F64(low)) {
+    rate = (quality - F64(low)) / F64(high - low)
+    var held = 0.0
+    for highs, chance in binomial(votes, rate) {
+      if bounds[highs] < quality { held += chance }
+    }
+
+    // Four perfect votes keep half the scale, by `reach_of_chance`, and a fair coin gives them 1
+    // time in 16.
+    expect held >= if votes == 4 { 0.937 } else { 0.948 }
+  }
+}
+
+// The chance of each number of successes, from 0 up.
+fn binomial(trials: Int, rate: F64) -> List<F64> {
+  var chances = List<F64>(), log_chance = F64(trials) * (1.0 - rate).ln()
+  for successes in 0..=trials {
+    chances.push(log_chance.exp())
+    log_chance += (F64(trials - successes) / F64(successes + 1) * rate / (1.0 - rate)).ln()
+  }
+
+  chances
+}
+
+expect binomial(3, 0.2).map(chance => chance.to_fixed(3)) == ["0.512", "0.384", "0.096", "0.008"]

@@ -31,6 +31,14 @@ test "a full group on the widest scale is summarized" {
   expect summary.score == 0 and -0.0001 < summary.lower_bound < 0 and summary.is_divided
 }
 
+test "a huge unanimous sample's bound is just under its rating, however its sums round" {
+  var rng = random.new(each(0..100)), votes = Ratings<Int, Int>.new(widest)
+  rating = rng.between(-999, 1000)
+  votes.add(0, 0, rating, rng.between(max_votes / 2, max_votes))
+  summary = votes.summary(0, 0) else panic("the item has votes")
+  expect 0 < (summary.average - summary.lower_bound).units <= 20
+}
+
 test "rare successes are told apart" {
   var clicks = Ratings<Text, Int>.new(pass_fail)
   for ad in 1..=5 {
