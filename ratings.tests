@@ -20,13 +20,22 @@ test "a refused call says why, and changes nothing" {
   expect reviews.add("kettles", "Aria", 6) fails :off_scale(6)
   expect reviews.add("kettles", "Aria", 5, count: -1) fails :negative_count(-1)
   expect reviews.add("kettles", "Brio", 5, count: max_votes) fails :too_many_votes
+  expect reviews.withdraw("kettles", "Aria", 6) fails :off_scale(6)
   expect reviews.withdraw("kettles", "Aria", 4) fails :no_such_vote
   expect reviews.withdraw("kettles", "Aria", 5, count: 2) fails :no_such_vote
   expect reviews.withdraw("kettles", "Aria", 5, count: Int.min_value()) fails :negative_count(_)
   expect reviews.withdraw("toasters", "Aria", 5) fails :no_such_vote
   expect reviews.change("kettles", "Aria", from: 5, to: 0) fails :off_scale(0)
+  expect reviews.change("kettles", "Aria", from: 0, to: 5) fails :off_scale(0)
   expect reviews.change("kettles", "Aria", from: 4, to: 4) fails :no_such_vote
   expect star_counts(reviews, "Aria") == [0, 0, 0, 0, 1]
+}
+
+test "each refusal has its own message" {
+  expect "{Refusal.off_scale(6)}" == "the rating 6 isn't on the scale"
+  expect "{Refusal.negative_count(-1)}" == "a count of votes can't be -1"
+  expect "{Refusal.no_such_vote}" == "the item doesn't have that many votes with that rating"
+  expect "{Refusal.too_many_votes}" == "a group can't hold more than 1,000,000,000,000,000 votes"
 }
 
 test "a vote in a full group can still be changed" {
