@@ -336,3 +336,30 @@ pub spec fn votes_listed<Group: Key + Copy + Owned, Item: Key + Copy + Owned>(
 ) -> Int {
   counts.sum(row => if row.group == group { row.count } else { 0 })
 }
+
+// Results depend only on the votes that a group has now: not on how they got there, and not on
+// other groups. This isn't in proved.stet because its proof reads private fields.
+pub proof fn same_votes_same_results(
+  a: Ratings<Text, Text>,
+  b: Ratings<Text, Text>,
+  group: Text,
+  item: Text,
+) {
+  require a.scale == b.scale, every i: Text, r: Int { a.count(group, i, r) == b.count(group, i, r) }
+
+  claim if a.prior(group) returns first and b.prior(group) returns second {
+    identical(first, second)
+  }
+
+  claim if a.summary(group, item) returns first and b.summary(group, item) returns second {
+    first == second
+  }
+
+  ours = a.by_group.get(group) else groups.Group<Text>.new(a.scale)
+  theirs = b.by_group.get(group) else groups.Group<Text>.new(a.scale)
+  prove every i: Text, r: Int { ours.count(i, r) == theirs.count(i, r) } by {
+    prove a.count(group, i, r) == b.count(group, i, r)
+  }
+
+  groups.same_counts_same_prior(ours, theirs)
+}

@@ -4,7 +4,7 @@
 // work grows with the number of cohorts, and a long tail of items with a few votes costs nothing.
 // The sums are integers, so taking an item out exactly undoes putting it in.
 
-import ./tally { Tally, Votes }
+import ./tally { Tally, Votes, max_votes }
 
 pub data Cohort {
   votes_each: Int,
@@ -30,7 +30,7 @@ pub fn Cohort.scatter_between(self) -> F64 {
 
 pub type Cohorts { by_votes: Map<Int, Cohort> }
   claim every votes, cohort in @by_votes {
-    cohort.votes_each == votes and cohort != Cohort { votes_each: votes }
+    0 < votes <= max_votes and cohort.votes_each == votes and cohort != Cohort { votes_each: votes }
   }
 
 pub fn Cohorts.new() -> Cohorts { Cohorts { by_votes: Map() } }
@@ -57,6 +57,10 @@ pub fn Cohorts.adjust(edit self, tally: Tally, sign: Int) {
 
 // The order is fixed so that sums of floats don't depend on the order in which votes arrived.
 pub fn Cohorts.in_order(self) -> List<Cohort> {
+  claim result.strictly_sorted((a, b) => a.votes_each < b.votes_each)
+  claim every cohort in result { @by_votes.get(cohort.votes_each) == cohort }
+  claim every _, cohort in @by_votes { result.has(cohort) }
+
   var cohorts = @by_votes.values()
   cohorts.sort_by_int(cohort => cohort.votes_each)
   cohorts
@@ -89,4 +93,20 @@ pub spec fn term(tally: Tally, votes: Votes, sum: Sum) -> Int {
     :points_squared => tally.exact_points() * tally.exact_points()
     :squares => tally.exact_squares()
   }
+}
+
+// What learning reads is settled by the totals, whatever order the cohorts were formed in.
+pub proof fn same_totals_same_cohorts(a: Cohorts, b: Cohorts) {
+  require every votes: Votes, sum: Sum { a.total(votes, sum) == b.total(votes, sum) }
+
+  claim identical(a.in_order(), b.in_order())
+
+  prove every votes: Votes { a.by_votes.get(votes) == b.by_votes.get(votes) } by {
+    prove a.total(votes, :items) == b.total(votes, :items)
+    prove a.total(votes, :points) == b.total(votes, :points)
+    prove a.total(votes, :points_squared) == b.total(votes, :points_squared)
+    prove a.total(votes, :squares) == b.total(votes, :squares)
+  }
+
+  same_members_sorted(a.in_order(), b.in_order(), (x, y) => x.votes_each < y.votes_each)
 }

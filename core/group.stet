@@ -1,9 +1,9 @@
 // The items that are compared with each other, and their votes.
 
-import ./cohorts { Cohorts, Sum, term }
+import ./cohorts { Cohorts, Sum, same_totals_same_cohorts, term }
 import ./prior { Prior, learn }
 import ./scale { Scale }
-import ./tally { Tally, Votes, max_votes }
+import ./tally { Tally, Votes, max_votes, same_counts_same_tally }
 
 // An item is only here while it has votes, so a vote that's withdrawn leaves no trace.
 pub type Group<Item: Key + Copy + Owned> {
@@ -54,4 +54,35 @@ pub fn Group.prior(self) -> Prior {
   require @votes > 0
 
   learn(@cohorts.in_order(), @scale)
+}
+
+// What's learned depends on the counts alone, and not on how they came about.
+pub proof fn same_counts_same_prior(a: Group<Text>, b: Group<Text>) {
+  require a.scale == b.scale
+  require every item: Text, rating: Int { a.count(item, rating) == b.count(item, rating) }
+
+  claim every item: Text { identical(a.tallies.get(item), b.tallies.get(item)) }
+  claim a.votes == b.votes
+  claim if a.votes > 0 and b.votes > 0 and a.prior() returns first and b.prior() returns second {
+    identical(first, second)
+  }
+
+  prove every item: Text { identical(a.tallies.get(item), b.tallies.get(item)) } by {
+    ours = a.tallies.get(item) else Tally.new(a.scale)
+    theirs = b.tallies.get(item) else Tally.new(a.scale)
+    prove every rating: Int { ours.count(rating) == theirs.count(rating) } by {
+      prove a.count(item, rating) == b.count(item, rating)
+    }
+
+    same_counts_same_tally(ours, theirs)
+  }
+
+  permutation_of_equal_maps(a.tallies, b.tallies)
+  prove every votes: Votes, sum: Sum {
+    a.cohorts.total(votes, sum) == b.cohorts.total(votes, sum)
+  } by {
+    permutation_sum(a.tallies.values(), b.tallies.values(), tally => term(tally, votes, sum))
+  }
+
+  same_totals_same_cohorts(a.cohorts, b.cohorts)
 }

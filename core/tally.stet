@@ -131,3 +131,16 @@ proof fn points_match_counts(tally: Tally, high: Rating) {
 
   if high > tally.scale.worst { points_match_counts(tally, high - 1) }
 }
+
+// A tally holds nothing but its counts.
+pub proof fn same_counts_same_tally(a: Tally, b: Tally) {
+  require a.scale == b.scale, every rating: Int { a.count(rating) == b.count(rating) }
+
+  claim identical(a, b)
+
+  prove every steps in 0..a.counts.size { a.counts[steps] == b.counts[steps] } by {
+    prove a.count(a.scale.worst + steps) == b.count(a.scale.worst + steps)
+  }
+
+  prove a.counts == b.counts
+}
