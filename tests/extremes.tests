@@ -31,6 +31,16 @@ test "a full group on the widest scale is summarized" {
   expect summary.score == 0 and -0.0001 < summary.lower_bound < 0 and summary.is_divided
 }
 
+test "filling a group and withdrawing those votes leaves no trace" {
+  var votes = Ratings<Int, Int>.new(widest)
+  for (item, rating) in [(0, 7), (0, 1000), (1, -1000), (1, 3)] { votes.add(0, item, rating) }
+  before = votes.ranking(0)
+  (item, rating, count) = (each(0, 2), each(-1000, 1000), max_votes - 4)
+  votes.add(0, item, rating, count)
+  votes.withdraw(0, item, rating, count)
+  expect votes.ranking(0) == before
+}
+
 test "a huge unanimous sample's bound is just under its rating, however its sums round" {
   var rng = random.new(each(0..100)), votes = Ratings<Int, Int>.new(widest)
   rating = rng.between(-999, 1000)
