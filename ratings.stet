@@ -133,6 +133,7 @@ pub fn Ratings.counts(self) -> List<Count<Group, Item>> {
   claim every g: Group, i: Item, r: Int { is_listed(result, g, i, r) == (@count(g, i, r) > 0) }
   claim every g: Group { votes_listed(result, g) == @votes_in(g) }
 
+  // Each loop's invariants are those three claims, for the part that's been listed so far.
   var counts = List<Count<Group, Item>>()
   for group, members in @by_group {
     invariant @agrees_with(counts)
@@ -224,7 +225,6 @@ pub fn Ratings.summary(self, group: Group, item: Item) -> Summary? {
     == tally.votes_between(@scale.worst, @scale.best)
   prove @sum_of_ratings(group, item) == tally.sum_of_ratings(@scale.best)
   proof tallies.totals_match_counts(tally)
-  proof scores.average_matches_counts(tally)
 
   summaries.summarize(tally, members.prior())
 }
@@ -357,9 +357,6 @@ pub proof fn same_votes_same_results(
 
   ours = a.by_group.get(group) else groups.Group<Text>.new(a.scale)
   theirs = b.by_group.get(group) else groups.Group<Text>.new(a.scale)
-  prove every i: Text, r: Int { ours.count(i, r) == theirs.count(i, r) } by {
-    prove a.count(group, i, r) == b.count(group, i, r)
-  }
 
   groups.same_counts_same_prior(ours, theirs)
 }

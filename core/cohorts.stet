@@ -101,12 +101,7 @@ pub proof fn same_totals_same_cohorts(a: Cohorts, b: Cohorts) {
 
   claim identical(a.in_order(), b.in_order())
 
-  prove every votes: Votes { a.by_votes.get(votes) == b.by_votes.get(votes) } by {
-    prove a.total(votes, :items) == b.total(votes, :items)
-    prove a.total(votes, :points) == b.total(votes, :points)
-    prove a.total(votes, :points_squared) == b.total(votes, :points_squared)
-    prove a.total(votes, :squares) == b.total(votes, :squares)
-  }
+  prove every votes: Votes { a.by_votes.get(votes) == b.by_votes.get(votes) }
 
   same_members_sorted(a.in_order(), b.in_order(), (x, y) => x.votes_each < y.votes_each)
 }

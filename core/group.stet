@@ -77,6 +77,7 @@ pub proof fn same_counts_same_prior(a: Group<Text>, b: Group<Text>) {
     same_counts_same_tally(ours, theirs)
   }
 
+  // The same tallies, in any order, add up to the same running sums.
   permutation_of_equal_maps(a.tallies, b.tallies)
   prove every votes: Votes, sum: Sum {
     a.cohorts.total(votes, sum) == b.cohorts.total(votes, sum)

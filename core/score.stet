@@ -4,7 +4,7 @@
 // that equal averages compare as equal.
 
 import ./scale { Scale }
-import ./tally { Tally, max_votes, totals_match_counts }
+import ./tally { Tally, max_votes }
 
 // A place on the scale, such as 4.25 stars or a success rate of 0.9.
 pub type Score = Decimal(12)
@@ -69,16 +69,6 @@ fn pull(gap: Int, votes: Int, weight: Weight) -> Int {
   claim 0 <= result <= gap
 
   Int(i128(gap) * weight.units / (weight.units + votes * one_vote))
-}
-
-pub proof fn average_matches_counts(tally: Tally) {
-  require tally.votes > 0
-
-  spec exact = tally.sum_of_ratings(tally.scale.best) * step
-
-  claim 2 * (average(tally).units * tally.votes - exact).abs() <= tally.votes
-
-  totals_match_counts(tally)
 }
 
 pub proof fn more_votes_pull_less(

@@ -137,10 +137,4 @@ pub proof fn same_counts_same_tally(a: Tally, b: Tally) {
   require a.scale == b.scale, every rating: Int { a.count(rating) == b.count(rating) }
 
   claim identical(a, b)
-
-  prove every steps in 0..a.counts.size { a.counts[steps] == b.counts[steps] } by {
-    prove a.count(a.scale.worst + steps) == b.count(a.scale.worst + steps)
-  }
-
-  prove a.counts == b.counts
 }
