@@ -31,5 +31,4 @@
   that same distance. Within that distance, it's no higher than the 95% confidence limit of the item's
   own votes (Clopper-Pearson, approximated). Above all, it's at most the average after three more worst
   votes.
-- Ties in a ranking go to the higher score, then to more votes, then to the lesser key.
 - On a pass or fail scale, an item is divided if each outcome has at least 5 votes and 30% of all.
