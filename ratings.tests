@@ -117,6 +117,14 @@ test "one five-star review ranks below hundreds of nearly perfect ones, in any c
   expect names.filter(name => name.starts_with("l")) == ["loved", "lucky"]
 }
 
+test "four lucky trials don't top a list of items that are much alike" {
+  var trials = Ratings<Text, Text>.new(pass_fail)
+  for n in 0..100 { trials.stock("ads", "usual {n}", [725 - n / 2, 275 + n / 2]) }
+  trials.stock("ads", "proven", [600, 400])
+  trials.stock("ads", "lucky", [0, 4])
+  expect trials.ranking("ads", by: each(:lower_bound, :score))[0].item == "proven"
+}
+
 test "by score, a newcomer ranks near the group's average" {
   var reviews = Ratings<Text, Text>.new(five_stars)
   reviews.add("kettles", "lucky", 5)
