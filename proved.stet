@@ -61,6 +61,19 @@ pub proof fn no_stronger_pull(ratings: Ratings<Text, Text>, group: Text, a: Text
   )
 }
 
+// However lucky ten votes or fewer are, the group's average counts for its whole weight in their
+// score, which is only rounded up to the next unit. A lower bound is never above that score.
+pub proof fn tiny_samples_are_pulled_down(ratings: Ratings<Text, Text>, group: Text, item: Text) {
+  claim if ratings.summary(group, item) is some(thin) and ratings.prior(group) is some(prior) {
+    // Both are in thousandths of a vote.
+    (ours, theirs) = (1000 * thin.votes, prior.weight.units)
+    total = ours * thin.average.units + theirs * prior.average.units
+    if thin.votes <= 10 and thin.average >= prior.average {
+      0 <= thin.score.units * (ours + theirs) - total < ours + theirs
+    }
+  }
+}
+
 // Ten votes or fewer, however good, have a lower bound below that of a hundred or more votes whose
 // average is in the top tenth of the scale.
 pub proof fn tiny_samples_lose(ratings: Ratings<Text, Text>, group: Text, a: Text, b: Text) {
