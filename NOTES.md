@@ -25,10 +25,12 @@
 - An item or a group exists only while it has votes. The same item key in two groups is two items.
 - A group's weight is at least one vote. Where the votes can't tell how items differ (one item, one
   vote each, or all votes alike) it's 10, and a group with little data leans toward that.
-- A score is never further from the item's average than the scale's span over the whole square root
-  of its votes, so an outstanding item in a uniform group keeps what it has earned.
+- A score is never further above the item's average than the scale's span over the whole square root
+  of its votes. It's never further below than that, or than ten spans over its votes if that's more,
+  as it is under 100 votes. So an outstanding item in a uniform group keeps what it has earned beyond
+  ten lucky votes.
 - A lower bound is the score less 1.645 standard errors, but no further below the item's average than
-  that same distance. Within that distance, it's no higher than the 95% confidence limit of the item's
+  a score may be. Within that distance, it's no higher than the 95% confidence limit of the item's
   own votes (Clopper-Pearson, approximated). Above all, it's at most the average after three more worst
   votes.
 - On a pass or fail scale, an item is divided if each outcome has at least 5 votes and 30% of all.

@@ -1,7 +1,7 @@
 // The rules that span several calls. This file is only here for its proofs.
 
 import ./core/bound { tenths_up }
-import ./core/score { more_votes_pull_less }
+import ./core/score { few_votes_are_pulled_in_full, more_votes_pull_less }
 import ./ratings { Ratings, five_stars, is_listed, votes_listed }
 
 // A vote that was accepted can always be withdrawn, which restores every count.
@@ -72,6 +72,11 @@ pub proof fn tiny_samples_are_pulled_down(ratings: Ratings<Text, Text>, group: T
       0 <= thin.score.units * (ours + theirs) - total < ours + theirs
     }
   }
+
+  prior = ratings.prior(group) else return
+  thin = ratings.summary(group, item) else return
+  if thin.votes > 10 or thin.average < prior.average { return }
+  few_votes_are_pulled_in_full(thin.average, thin.votes, prior.average, prior.weight, ratings.scale)
 }
 
 // Ten votes or fewer, however good, have a lower bound below that of a hundred or more votes whose

@@ -3,7 +3,7 @@
 
 import ./prior { Prior }
 import ./scale { Scale }
-import ./score { Score, adjusted, average, is_on_scale, reach_of_chance, step }
+import ./score { Score, adjusted, average, is_on_scale, reach_of_luck, step }
 import ./tally { Tally }
 
 // The 95th percentile of the normal distribution.
@@ -30,12 +30,12 @@ pub fn lower_bound(tally: Tally, prior: Prior) -> Score {
   score = adjusted(own, tally.votes, prior.average, prior.weight, tally.scale)
 
   prove if tally.votes >= 100 {
-    10 * reach_of_chance(tally.scale, tally.votes).units <= tally.scale.span() * step
+    10 * reach_of_luck(tally.scale, tally.votes).units <= tally.scale.span() * step
   }
 
   // A poor group can't take away what the item's own votes establish, and a good or unanimous one
   // can't vouch for more than they do.
-  likely = max(score - margin(tally, prior), own - reach_of_chance(tally.scale, tally.votes))
+  likely = max(score - margin(tally, prior), own - reach_of_luck(tally.scale, tally.votes))
   likely.clamp(Score.units(tally.scale.worst * step), bound_by_own_votes(tally))
 }
 
@@ -45,7 +45,7 @@ pub fn bound_by_own_votes(tally: Tally) -> Score {
 
   claim is_on_scale(result, tally.scale) and result <= average(tally)
 
-  established = average(tally) - reach_of_chance(tally.scale, tally.votes)
+  established = average(tally) - reach_of_luck(tally.scale, tally.votes)
   min(max(confidence_limit(tally), established), average_after_bad_luck(tally))
 }
 

@@ -85,9 +85,7 @@ fn expect_coverage(votes: Int, best: Int, low: Int, high: Int) {
       if bounds[highs] < quality { held += chance }
     }
 
-    // Four perfect votes keep half the scale, by `reach_of_chance`, and a fair coin gives them 1
-    // time in 16.
-    expect held >= if votes == 4 { 0.937 } else { 0.948 }
+    expect held >= 0.948
   }
 }
 

@@ -21,6 +21,9 @@ pub type Weight = Decimal(3) where one_vote <= it.units <= max_weight * one_vote
 // The units of a Weight in one vote.
 pub const one_vote = 1000
 
+// Any item may owe this many of its votes to luck.
+const lucky_votes = 10
+
 pub fn is_on_scale(score: Score, scale: Scale) -> Bool {
   scale.worst * step <= score.units <= scale.best * step
 }
@@ -40,10 +43,19 @@ pub fn average(tally: Tally) -> Score {
 
 // The furthest that chance could plausibly put an average of this many votes from the item's true
 // quality. It's twice the largest standard error that the scale allows.
-pub fn reach_of_chance(scale: Scale, votes: Int) -> Score {
+fn reach_of_chance(scale: Scale, votes: Int) -> Score {
   require votes > 0
 
   Score.units(scale.span() * step / votes.isqrt())
+}
+
+// The furthest that a group can pull an item's average down. In a long list, many small samples are
+// luckier than `reach_of_chance` allows, and those are the ones that would top it. From 100 votes
+// on, the two are the same.
+pub fn reach_of_luck(scale: Scale, votes: Int) -> Score {
+  require votes > 0
+
+  max(reach_of_chance(scale, votes), Score.units(scale.span() * step * lucky_votes / votes))
 }
 
 // The average that an item would have with `weight` more votes at the group's average.
@@ -54,12 +66,13 @@ pub fn adjusted(own: Score, votes: Int, group: Score, weight: Weight, scale: Sca
   require 1 <= votes <= max_votes, is_on_scale(own, scale), is_on_scale(group, scale)
 
   claim own <= result <= group or group <= result <= own
-  claim (result - own).abs().units
-    == min(pull((group - own).abs().units, votes, weight), reach_of_chance(scale, votes).units)
 
-  gap = (group - own).abs().units
-  shift = min(Score.units(pull(gap, votes, weight)), reach_of_chance(scale, votes))
-  if group > own { own + shift } else { own - shift }
+  shift = Score.units(pull((group - own).abs().units, votes, weight))
+  if group > own {
+    own + min(shift, reach_of_chance(scale, votes))
+  } else {
+    own - min(shift, reach_of_luck(scale, votes))
+  }
 }
 
 // The share of the gap between the two averages that the group's weight closes.
@@ -84,11 +97,32 @@ pub proof fn more_votes_pull_less(
   claim (adjusted(own, more, group, weight, scale) - own).abs()
     <= (adjusted(own, fewer, group, weight, scale) - own).abs()
 
-  // The pull and its limit are both quotients whose divisors grow with the votes.
+  // The pull and its limits are all quotients whose divisors grow with the votes.
   scaled_gap = (group - own).abs().units * weight.units
   quotient_shrinks(scaled_gap, weight.units + fewer * one_vote, weight.units + more * one_vote)
   prove fewer.isqrt() <= more.isqrt()
   quotient_shrinks(scale.span() * step, fewer.isqrt(), more.isqrt())
+  quotient_shrinks(scale.span() * step * lucky_votes, fewer, more)
+}
+
+// The limit never applies to ten votes or fewer that are being pulled down.
+pub proof fn few_votes_are_pulled_in_full(
+  own: Score,
+  votes: Int,
+  group: Score,
+  weight: Weight,
+  scale: Scale,
+) {
+  require 1 <= votes <= 10, group <= own, is_on_scale(own, scale), is_on_scale(group, scale)
+
+  spec both = votes * one_vote + weight.units
+  spec total = votes * one_vote * own.units + weight.units * group.units
+
+  claim 0 <= adjusted(own, votes, group, weight, scale).units * both - total < both
+
+  prove reach_of_luck(scale, votes).units >= scale.span() * step
+  prove adjusted(own, votes, group, weight, scale).units
+    == own.units - (own.units - group.units) * weight.units / both
 }
 
 proof fn quotient_shrinks(dividend: Int, smaller: Int, larger: Int) {

@@ -31,8 +31,9 @@ test "each score and lower bound is as NOTES.md describes it" {
   for row in all.ranking(0) {
     own = samples[row.item]
     reach = F64(all.scale.span()) / own.votes.sqrt().floor()
+    luck = max(reach, 10.0 * F64(all.scale.span()) / own.votes)
     pulled = (own.votes * own.average + weight * F64(prior.average)) / (own.votes + weight)
-    score = pulled.clamp(own.average - reach, own.average + reach)
+    score = pulled.clamp(own.average - luck, own.average + reach)
     expect F64(row.summary.score).is_near(score, 1e-9)
     expect F64(row.summary.pull()).is_near((score - own.average).abs(), 1e-9)
 
@@ -40,7 +41,7 @@ test "each score and lower bound is as NOTES.md describes it" {
     doubt = 1.0 / (own.votes + weight) + (weight / (own.votes + weight)).powi(2) / prior.evidence
     likely = min(score - 1.6448536 * (variance * doubt).sqrt(), own_limit(own, worst))
     after_bad_luck = (own.votes * own.average + 3.0 * worst) / (own.votes + 3.0)
-    bound = min(max(max(likely, own.average - reach), worst), after_bad_luck)
+    bound = min(max(max(likely, own.average - luck), worst), after_bad_luck)
     expect F64(row.summary.lower_bound).is_near(bound, 1e-6)
   }
 }
