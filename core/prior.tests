@@ -57,3 +57,9 @@ test "a few identical giants don't hide how much the other items differ" {
     giants + List.filled(500, tally_of([8, 2])) + List.filled(500, tally_of([2, 8]))
   ).weight < 3
 }
+
+test "nor do fifty of them, which make a huge weight nearly as likely" {
+  giants = List.filled(50, tally_of([500_000, 500_000]))
+  others = List.filled(200, tally_of([8, 2])) + List.filled(200, tally_of([2, 8]))
+  expect 3.4 < learned_from(giants + others).weight < 3.6
+}
