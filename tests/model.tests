@@ -24,6 +24,29 @@ test "a group's weight is the likeliest one, and the rest follows from it" {
   expect is_between(prior.evidence.ln(), low.evidence.ln(), high.evidence.ln())
 }
 
+test "no weight is likelier, even where two kinds of item call for different ones" {
+  var rng = random.new(each(0..12)), all = Ratings<Int, Int>.new(pass_fail)
+  var samples = List<Sample>()
+  (varied, few, many) = (rng.between(40, 120), rng.between(6, 30), 10.pow(rng.between(4, 9)))
+  rivals = List.filled_by(100, eighths => 10.0.pow(F64(eighths) / 8.0))
+
+  // Items that differ come first. Then best sellers that are alike arrive, until they prevail.
+  for item in 0..varied + 40 {
+    votes = if item < varied { few } else { many }
+    passed = if item < varied { rng.between(few / 8, few - few / 8) } else { many / 2 }
+    all.add(0, item, 1, passed)
+    all.add(0, item, 0, votes - passed)
+    samples.push(sample_of(all, item))
+    if item < varied { continue }
+
+    prior = all.prior(0) else panic("the group has votes")
+    misfit = fitted(samples, F64(prior.weight)).misfit
+
+    // The weight is only found to about 0.1%, so a rival that's next to it may be a hair better.
+    for rival in rivals { expect misfit <= fitted(samples, rival).misfit + 0.001 }
+  }
+}
+
 test "each score and lower bound is as NOTES.md describes it" {
   (all, samples) = drawn_group(seed: each(0..150))
   prior = all.prior(0) else panic("the group has votes")
