@@ -19,8 +19,13 @@ const log_weight_deviation = 2.0
 // reliable.
 const max_freedom_per_item = 30
 
-// How often the search halves its stride. Ten times finds the weight to about 0.1%.
-const refinements = 10
+// The search starts with two weights for each power of ten, from 1 to `max_weight`. With one for
+// each, it can miss a dip that's next to another.
+const first_stride = 10.0.sqrt()
+const first_guesses = 31
+
+// How often the search halves its stride. Nine times finds the weight to about 0.1%.
+const refinements = 9
 
 // What a group's votes say about an item before its own are looked at.
 pub data Prior {
@@ -123,27 +128,40 @@ fn misfit(weight: F64, cohorts: [Cohort], noise: Noise) -> F64 {
   total + ((weight / default_weight).ln() / log_weight_deviation).powi(2)
 }
 
-// The misfit can have more than one dip, so every power of ten is tried before the search narrows.
+// The misfit can have more than one dip, and the deepest may be a narrow one between two of the
+// first guesses. So the search narrows in on every guess that fits no worse than its neighbors.
 fn likeliest_weight(cohorts: [Cohort], noise: Noise) -> F64 {
-  var best = Candidate { weight: 1.0, misfit: misfit(1.0, cohorts, noise) }
-  for power in 1..=15 { best.consider(10.0.powi(power), cohorts, noise) }
-
-  var stride = 10.0
-  for _ in 0..refinements {
-    stride = stride.sqrt()
-    for weight in [best.weight / stride, best.weight * stride] {
-      best.consider(weight, cohorts, noise)
-    }
+  guesses = List.filled_by(first_guesses, at => candidate(first_stride.powi(at), cohorts, noise))
+  var best = copy guesses[0]
+  for at, start in guesses {
+    nearby = guesses[max(at - 1, 0)..min(at + 2, guesses.size)]
+    if nearby.any(other => other.misfit < start.misfit) { continue }
+    best.consider(bottom_of_dip(start, cohorts, noise))
   }
 
   best.weight
 }
 
+// The best weight that's allowed, within a first stride of `start`.
+fn bottom_of_dip(start: Candidate, cohorts: [Cohort], noise: Noise) -> Candidate {
+  var best = start, stride = first_stride
+  for _ in 0..refinements {
+    stride = stride.sqrt()
+    for weight in [best.weight / stride, best.weight * stride] {
+      if 1.0 <= weight <= F64(max_weight) { best.consider(candidate(weight, cohorts, noise)) }
+    }
+  }
+
+  best
+}
+
 type Candidate { weight: F64, misfit: F64 }
 
-// Switches to another weight if it's allowed and fits better.
-fn Candidate.consider(edit self, weight: F64, cohorts: [Cohort], noise: Noise) {
-  if not 1.0 <= weight <= F64(max_weight) { return }
-  other = Candidate { weight, misfit: misfit(weight, cohorts, noise) }
+fn candidate(weight: F64, cohorts: [Cohort], noise: Noise) -> Candidate {
+  Candidate { weight, misfit: misfit(weight, cohorts, noise) }
+}
+
+// Switches to another weight if it fits better.
+fn Candidate.consider(edit self, other: Candidate) {
   if other.misfit < @misfit { self = other }
 }

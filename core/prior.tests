@@ -63,3 +63,10 @@ test "nor do fifty of them, which make a huge weight nearly as likely" {
   others = List.filled(200, tally_of([8, 2])) + List.filled(200, tally_of([2, 8]))
   expect 3.4 < learned_from(giants + others).weight < 3.6
 }
+
+test "the best weight is found when another that's close to it fits nearly as well" {
+  var tallies = List.filled(22, tally_of([100_000, 100_000]))
+  tallies += List.filled(96, tally_of([6, 0])) + List.filled(96, tally_of([0, 6]))
+  tallies += List.filled(77, tally_of([3886, 4535])) + List.filled(77, tally_of([4535, 3886]))
+  expect 2.5 < learned_from(tallies).weight < 4
+}
