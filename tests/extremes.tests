@@ -49,6 +49,14 @@ test "a huge unanimous sample's bound is just under its rating, however its sums
   expect 0 < (summary.average - summary.lower_bound).units <= 20
 }
 
+test "where every vote agrees, every score is that rating" {
+  var votes = Ratings<Int, Int>.new(widest)
+  for item in 1..=298 { votes.add(0, item, 999, count: item) }
+  for row in votes.ranking(0) {
+    expect row.summary.score == 999 and row.summary.group_average == 999
+  }
+}
+
 test "rare successes are told apart" {
   var clicks = Ratings<Text, Int>.new(pass_fail)
   for ad in 1..=5 {
