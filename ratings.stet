@@ -254,6 +254,10 @@ pub fn Ratings.ranking<Group: Key + Copy + Owned, Item: Key + Copy + Owned + Ord
     every earlier in 0..later { rankings.ranks_above(result[earlier], result[later], by) }
   }
 
+  // The group's average is never beyond all of its items'.
+  claim result.is_empty() or any row in result { row.summary.average <= row.summary.group_average }
+  claim result.is_empty() or any row in result { row.summary.average >= row.summary.group_average }
+
   members = @by_group.get(group) else return []
   rankings.rank(members, by)
 }

@@ -18,10 +18,8 @@ test "groups with wildly different counts are ranked" {
   prior = votes.prior(0) else panic("the group has votes")
   expect rows.sum(row => row.summary.votes) == votes.votes_in(0)
   expect 0.0 <= prior.item_deviation() <= prior.vote_deviation <= F64(scale.span())
-
-  // The group's average is learned in floats, so its last place may be off by one.
-  expect rows.any(row => row.summary.average.units <= prior.average.units + 1)
-  expect rows.any(row => row.summary.average.units >= prior.average.units - 1)
+  expect rows.any(row => row.summary.average <= prior.average)
+  expect rows.any(row => row.summary.average >= prior.average)
 }
 
 test "a full group on the widest scale is summarized" {
