@@ -33,6 +33,14 @@ pub fn lower_bound(tally: Tally, prior: Prior) -> Score {
     10 * reach_of_luck(tally.scale, tally.votes).units <= tally.scale.span() * step
   }
 
+  prove if tally.votes >= 100 and own.units >= tenths_up(tally.scale, 9) {
+    100 * tally.points() >= 89 * tally.scale.span() * tally.votes
+  }
+
+  prove if tally.votes >= 100 and own.units >= tenths_up(tally.scale, 9) {
+    average_after_bad_luck(tally).units >= tenths_up(tally.scale, 8)
+  }
+
   // A poor group can't take away what the item's own votes establish, and a good or unanimous one
   // can't vouch for more than they do.
   likely = max(score - margin(tally, prior), own - reach_of_luck(tally.scale, tally.votes))

@@ -4,6 +4,7 @@
 // work grows with the number of cohorts, and a long tail of items with a few votes costs nothing.
 // The sums are integers, so taking an item out exactly undoes putting it in.
 
+import ./score { rounds_below }
 import ./tally { Tally, Votes, max_votes }
 
 pub data Cohort {
@@ -14,8 +15,10 @@ pub data Cohort {
   squares: i128 = 0,         // The sum of each item's `squares()`.
 }
 
+pub fn Cohort.votes(self) -> Int { @items * @votes_each }
+
 // The average of the cohort's votes, in steps above the worst rating.
-pub fn Cohort.average(self) -> F64 { F64(@points) / F64(@items * @votes_each) }
+pub fn Cohort.average(self) -> F64 { F64(@points) / F64(@votes()) }
 
 // The sum of the squared distances from each vote to its own item's average. Here and below, the
 // subtraction is done in integers, since floats would lose a small difference between large sums.
@@ -26,6 +29,15 @@ pub fn Cohort.scatter_within(self) -> F64 {
 // The sum of the squared distances from each item's average to the cohort's.
 pub fn Cohort.scatter_between(self) -> F64 {
   F64(@points_squared * @items - i128(@points) * @points) / (F64(@items) * F64(@votes_each).powi(2))
+}
+
+// Whether the cohort's average, as a Score, is less than this many units above the worst rating.
+pub spec fn Cohort.is_below(self, units: Int) -> Bool {
+  rounds_below(@points, @items * @votes_each, units)
+}
+
+pub spec fn Cohort.reaches(self, units: Int) -> Bool {
+  @items * @votes_each > 0 and not @is_below(units)
 }
 
 pub type Cohorts { by_votes: Map<Int, Cohort> }
@@ -60,6 +72,11 @@ pub fn Cohorts.in_order(self) -> List<Cohort> {
   claim result.strictly_sorted((a, b) => a.votes_each < b.votes_each)
   claim every cohort in result { @by_votes.get(cohort.votes_each) == cohort }
   claim every _, cohort in @by_votes { result.has(cohort) }
+  claim every cohort in result {
+    0 < cohort.votes_each <= max_votes
+      and cohort.items == @total(cohort.votes_each, :items)
+      and cohort.points == @total(cohort.votes_each, :points)
+  }
 
   var cohorts = @by_votes.values()
   cohorts.sort_by_int(cohort => cohort.votes_each)

@@ -3,6 +3,7 @@
 import ./cohorts { Cohorts, Sum, same_totals_same_cohorts, term }
 import ./prior { Prior, learn }
 import ./scale { Scale }
+import ./score { average, rounds_below, step }
 import ./tally { Tally, Votes, max_votes, same_counts_same_tally }
 
 // An item is only here while it has votes, so a vote that's withdrawn leaves no trace.
@@ -53,7 +54,52 @@ pub fn Group.adjust(edit self, item: Item, rating: Int, change: Int) {
 pub fn Group.prior(self) -> Prior {
   require @votes > 0
 
-  learn(@cohorts.in_order(), @scale)
+  claim any _, tally in @tallies { average(tally) <= result.average }
+  claim any _, tally in @tallies { average(tally) >= result.average }
+
+  cohorts = @cohorts.in_order()
+  prior = learn(cohorts, @scale)
+
+  // `learn` only sees cohorts, so its claims are carried over to their items.
+  spec units = prior.average.units - @scale.worst * step
+  prove every cohort in cohorts {
+    not cohort.is_below(units + 1) or any tally in @tallies.values() { is_below(tally, units + 1) }
+  } by {
+    some_item_is_like_its_cohort(@tallies.values(), cohort.votes_each, units + 1)
+  }
+
+  prove every cohort in cohorts {
+    not cohort.reaches(units) or any tally in @tallies.values() { not is_below(tally, units) }
+  } by {
+    some_item_is_like_its_cohort(@tallies.values(), cohort.votes_each, units)
+  }
+
+  prior
+}
+
+spec fn is_below(tally: Tally, units: Int) -> Bool {
+  rounds_below(tally.exact_points(), tally.votes, units)
+}
+
+// Whichever side of a level a cohort's average is on, so is one of its items'.
+proof fn some_item_is_like_its_cohort(tallies: [Tally], votes: Votes, units: Int) {
+  spec items = tallies.sum(tally => term(tally, votes, :items))
+  spec points = tallies.sum(tally => term(tally, votes, :points))
+
+  claim items >= 0 and (items > 0 or points == 0)
+  claim if rounds_below(points, items * votes, units) {
+    any tally in tallies { is_below(tally, units) }
+  }
+
+  claim if items > 0 and not rounds_below(points, items * votes, units) {
+    any tally in tallies { not is_below(tally, units) }
+  }
+
+  decreases tallies.size
+
+  if tallies.size > 0 {
+    some_item_is_like_its_cohort(tallies[..tallies.size - 1], votes, units)
+  }
 }
 
 // What's learned depends on the counts alone, and not on how they came about.

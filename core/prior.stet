@@ -7,7 +7,7 @@
 
 import ./cohorts { Cohort }
 import ./scale { Scale }
-import ./score { Score, Weight, is_on_scale, max_weight, one_vote, step }
+import ./score { Score, Weight, is_on_scale, max_weight, mean, one_vote, step }
 
 // The weight that's assumed where the votes can't tell, as in a group of one item. It's a weak
 // guess, which is taken to be off by a factor of e² either way.
@@ -46,17 +46,25 @@ pub fn Prior.item_deviation(self) -> F64 { @vote_deviation / F64(@weight).sqrt()
 pub fn learn(cohorts: [Cohort], scale: Scale) -> Prior {
   require not cohorts.is_empty()
 
+  spec above_worst = result.average.units - scale.worst * step
+
   claim is_on_scale(result.average, scale)
+  claim any cohort in cohorts { cohort.is_below(above_worst + 1) }
+  claim any cohort in cohorts { cohort.reaches(above_worst) }
 
   noise = noise_in(cohorts)
   weight = if is_unanimous(cohorts) { default_weight } else { likeliest_weight(cohorts, noise) }
   fit = fit_with(weight, cohorts, noise)
 
-  // Both are in range already, but for the last bit of a float.
-  above_worst = (fit.average * F64(step)).round().to_int_clamped(0, scale.span() * step)
+  // Both are in range already, but for the rounding of floats. That could otherwise put the average
+  // of a group whose items all agree beyond every one of them.
+  means = cohorts.map(cohort => mean(cohort.points, cohort.votes(), scale))
+  lowest = means.min() else panic("there's a cohort")
+  highest = means.max() else panic("there's a cohort")
+  units = (fit.average * F64(step)).round().to_int_clamped(0, scale.span() * step)
   weight_units = (weight * F64(one_vote)).round().to_int_clamped(one_vote, max_weight * one_vote)
   Prior {
-    average: Score.units(scale.worst * step + above_worst),
+    average: Score.units(scale.worst * step + units).clamp(lowest, highest),
     weight: Weight.units(weight_units),
     vote_deviation: fit.variance.sqrt(),
     evidence: fit.evidence,
@@ -65,11 +73,10 @@ pub fn learn(cohorts: [Cohort], scale: Scale) -> Prior {
 
 // Whether every vote gave the same rating. Every weight fits such a group perfectly.
 fn is_unanimous(cohorts: [Cohort]) -> Bool {
-  votes = cohorts.sum(cohort => cohort.items * cohort.votes_each)
+  votes = cohorts.sum(cohort => cohort.votes())
   level = cohorts.sum(cohort => cohort.points) / votes
   cohorts.all(cohort => {
-    cohort.points == level * cohort.items * cohort.votes_each
-      and cohort.squares == i128(level) * cohort.points
+    cohort.points == level * cohort.votes() and cohort.squares == i128(level) * cohort.points
   })
 }
 

@@ -37,8 +37,25 @@ pub fn average(tally: Tally) -> Score {
   claim 2 * (above_worst * tally.votes - tally.points() * step).abs() <= tally.votes
   claim is_on_scale(result, tally.scale)
 
-  rounded = (i128(tally.points()) * step + tally.votes / 2) / tally.votes
-  Score.units(tally.scale.worst * step + Int(rounded))
+  mean(tally.points(), tally.votes, tally.scale)
+}
+
+// The average of votes that add up to this many steps above the worst rating, with a half rounded
+// up.
+pub fn mean(points: Int, votes: Int, scale: Scale) -> Score {
+  require votes > 0, 0 <= points <= scale.span() * votes
+
+  claim is_on_scale(result, scale)
+  claim rounds_below(points, votes, result.units - scale.worst * step + 1)
+  claim not rounds_below(points, votes, result.units - scale.worst * step)
+
+  rounded = (i128(points) * step + votes / 2) / votes
+  Score.units(scale.worst * step + Int(rounded))
+}
+
+// Whether that average is less than this many units above the worst rating.
+pub spec fn rounds_below(points: Int, votes: Int, units: Int) -> Bool {
+  2 * points * step < (2 * units - 1) * votes
 }
 
 // The furthest that chance could plausibly put an average of this many votes from the item's true
