@@ -34,10 +34,6 @@ pub fn lower_bound(tally: Tally, prior: Prior) -> Score {
   }
 
   prove if tally.votes >= 100 and own.units >= tenths_up(tally.scale, 9) {
-    100 * tally.points() >= 89 * tally.scale.span() * tally.votes
-  }
-
-  prove if tally.votes >= 100 and own.units >= tenths_up(tally.scale, 9) {
     average_after_bad_luck(tally).units >= tenths_up(tally.scale, 8)
   }
 

@@ -117,7 +117,6 @@ pub proof fn more_votes_pull_less(
   // The pull and its limits are all quotients whose divisors grow with the votes.
   scaled_gap = (group - own).abs().units * weight.units
   quotient_shrinks(scaled_gap, weight.units + fewer * one_vote, weight.units + more * one_vote)
-  prove fewer.isqrt() <= more.isqrt()
   quotient_shrinks(scale.span() * step, fewer.isqrt(), more.isqrt())
   quotient_shrinks(scale.span() * step * lucky_votes, fewer, more)
 }
@@ -137,7 +136,6 @@ pub proof fn few_votes_are_pulled_in_full(
 
   claim 0 <= adjusted(own, votes, group, weight, scale).units * both - total < both
 
-  prove reach_of_luck(scale, votes).units >= scale.span() * step
   prove adjusted(own, votes, group, weight, scale).units
     == own.units - (own.units - group.units) * weight.units / both
 }
