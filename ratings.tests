@@ -31,6 +31,13 @@ test "a refused call says why, and changes nothing" {
   expect star_counts(reviews, "Aria") == [0, 0, 0, 0, 1]
 }
 
+test "a trial can only pass or fail" {
+  var trials = Ratings<Text, Text>.new(pass_fail)
+  for outcome in [0, 1] { trials.add("mirrors", "north", outcome) }
+  expect trials.add("mirrors", "north", each(-1, 2)) fails :off_scale(_)
+  expect trials.summary("mirrors", "north")?.average == 0.5
+}
+
 test "each refusal has its own message" {
   expect "{Refusal.off_scale(6)}" == "the rating 6 isn't on the scale"
   expect "{Refusal.negative_count(-1)}" == "a count of votes can't be -1"
