@@ -1,40 +1,30 @@
 # Notes
 
 ## Open questions
-- **What should a list be ordered by?** The spec wants one five-star review to rank below hundreds
-  of nearly perfect ones, and each score to lie between the item's average and its group's. In a
-  group of just those two items, the second forces the lone review's *score* to be the higher. So a
-  ranking goes by the lower bound unless the caller asks for the score.
-- **Should a lower bound hold for each item, or only for most of a group's?** The spec just says
-  "cautious". It holds for each, so a good group can't lift a bound above what the item's own votes
-  support. The price is that newcomers start low in the default ranking: one five-star review has a
-  bound of at most 1.16, and nine have at most 3.87.
-- **How much of a small sample may be put down to luck?** Ten votes, so that flukes don't top a long
-  list. The price is that a real standout starts slowly: among items that all pass 1% of the time, 10
-  passes in a row score 1%, 20 score 50% and 100 score 90%. A smaller number would find it sooner, and
-  let flukes back in. At any number, luck can reorder items with 100 votes or more by a little.
-- **May a better vote lower an item's bound?** It can, since a vote that's far from the rest widens the
-  doubt. Nineteen two-star reviews have a bound of 1.86, and with a five-star one added it's 1.84, so
-  the better item ranks lower. Ruling that out would take a different kind of bound, such as one that
-  ignores how well the votes agree, which is much lower for most items.
-- **Does rule 2 also follow one item over time?** It's taken to compare items at one moment. A new vote
-  also teaches the group, so one at an item's own average can leave it pulled slightly further than
-  before. To rule that out, what's learned would have to stay fixed until the caller refreshed it.
-- **Should the package know who voted?** The spec only speaks of counts, so it doesn't. The caller
-  names the old rating to change or withdraw a vote, and stops people from voting twice.
+None.
 
 ## Rules that must always hold
-1. An adjusted score lies between the item's own average and its group's, which is never beyond all
-   of its items' averages.
-2. Within a group, more votes at the same average never mean a stronger pull.
+1. An adjusted score lies between the item's own average and its group's. That's never beyond all of
+   the group's items' averages, or for a group in a family, beyond all of the family's items'.
+2. Within a group, more votes at the same average never mean a stronger pull. This compares items at
+   one moment. A new vote also teaches the group, so it can leave its own item pulled slightly further.
 3. Withdrawing a vote restores every count exactly.
-4. One five-star review never outranks hundreds of nearly perfect ones in the default ranking, and a
-   lucky tiny sample is pulled down by the group's whole weight.
-5. A vote touches only its own count, and a call that's refused changes nothing.
-6. Results depend only on the votes that a group has now, and not on how they got there.
+4. One five-star review never outranks hundreds of nearly perfect ones in the default ranking of a
+   group or a family, and a lucky tiny sample is pulled down by the group's whole weight.
+5. A vote touches only its own count, and a call that's refused changes nothing. Placing a group is
+   never refused, changes no count, and adds no limit on votes.
+6. Results depend only on the votes that a group has now, or in a family, on the groups and votes that
+   the family has now. They don't depend on the order in which those came, or on anything outside.
+7. A placed group's average lies between the one that it would have alone and its family's. A family's
+   is never beyond all of those that its groups would have alone.
+8. Where only one of a family's groups has votes, that group's results are exactly as they'd be alone.
 
 ## Other rules
-- An item or a group exists only while it has votes. The same item key in two groups is two items.
+- An item exists only while it has votes. The same item key in two groups is two items.
+- The package doesn't know who voted. The caller names the old rating to change or withdraw a vote, and
+  stops people from voting twice.
+- A ranking goes by the lower bound unless the caller asks for the score. By score, a lone review can
+  beat hundreds of nearly perfect ones, as rule 1 forces in a group of just those two items.
 - A group's weight is at least one vote. Where the votes can't tell how items differ (one item, one
   vote each, or all votes alike) it's 10, and a group with little data leans toward that.
 - A group has one weight. If its best sellers are alike and its other items aren't, the weight can jump
@@ -43,8 +33,27 @@
   of its votes. It's never further below than that, or than ten spans over its votes if that's more,
   as it is under 100 votes. So an outstanding item in a uniform group keeps what it has earned beyond
   ten lucky votes.
+- Ten votes of a small sample may be put down to luck, so a real standout starts slowly: among items that
+  all pass 1% of the time, 10 passes in a row score 1%, 20 score 50% and 100 score 90%.
+- A lower bound holds for each item, and not just for most of a group's. So newcomers start low: one
+  five-star review has a bound of at most 1.16, and nine have at most 3.87.
+- A better vote may lower an item's bound, since one that's far from the rest widens the doubt. Nineteen
+  two-star reviews have a bound of 1.86, and with a five-star one added it's 1.84.
 - A lower bound is the score less 1.645 standard errors, but no further below the item's average than
   a score may be. Within that distance, it's no higher than the 95% confidence limit of the item's
   own votes (Clopper-Pearson, approximated). Above all, it's at most the average after three more worst
   votes.
 - On a pass or fail scale, an item is divided if each outcome has at least 5 votes and 30% of all.
+
+### Families
+- A group is in one family at most, so placing it again moves it. It may be placed before it has votes,
+  and stays placed when its last is withdrawn. Taking out a group that's in none does nothing.
+- One key may name both a family and an unrelated group. Families don't nest.
+- A family learns its average and how much its groups really differ, and has neither without votes. One
+  huge group doesn't decide its average.
+- A group's average is pulled far toward its family's where its evidence is thin and the groups are
+  alike, and little where its votes show that it's different. Its weight leans toward what the family
+  shows, in place of 10. Its scores and bounds use that average and weight.
+- A placed group without votes reports its family's average, if there is one.
+- In a family's ranking, ties go to the higher score, then more votes, then the lesser group key, then
+  the lesser item key.
