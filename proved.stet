@@ -1,7 +1,7 @@
 // The rules that span several calls. This file is only here for its proofs.
 
 import ./core/bound { tenths_up }
-import ./core/score { few_votes_are_pulled_in_full, more_votes_pull_less }
+import ./core/score { few_votes_are_pulled_in_full, more_votes_pull_less, pull_is_limited }
 import ./ratings { Ratings, five_stars, is_listed, votes_listed }
 
 // A vote that was accepted can always be withdrawn, which restores every count.
@@ -59,6 +59,26 @@ pub proof fn no_stronger_pull(ratings: Ratings<Text, Text>, group: Text, a: Text
   more_votes_pull_less(
     thin.average, thin.votes, thick.votes, prior.average, prior.weight, ratings.scale,
   )
+}
+
+// A score is never further above the item's average than the scale's span over the whole square
+// root of its votes. It's never further below than that, or than ten spans over its votes if that's
+// more.
+pub proof fn scores_stay_within_reach(ratings: Ratings<Text, Text>, group: Text, item: Text) {
+  spec span = (ratings.scale.best - ratings.scale.worst) * 1_000_000_000_000
+
+  claim if ratings.summary(group, item) is some(found) {
+    (found.score.units - found.average.units) * found.votes.isqrt() <= span
+  }
+
+  claim if ratings.summary(group, item) is some(found) {
+    drop = found.average.units - found.score.units
+    drop * found.votes.isqrt() <= span or drop * found.votes <= 10 * span
+  }
+
+  prior = ratings.prior(group) else return
+  found = ratings.summary(group, item) else return
+  pull_is_limited(found.average, found.votes, prior.average, prior.weight, ratings.scale)
 }
 
 // However lucky ten votes or fewer are, the group's average counts for its whole weight in their

@@ -121,6 +121,18 @@ pub proof fn more_votes_pull_less(
   quotient_shrinks(scale.span() * step * lucky_votes, fewer, more)
 }
 
+// The limits as NOTES.md gives them. They have their own numbers, so that they check the code's
+// too.
+pub proof fn pull_is_limited(own: Score, votes: Int, group: Score, weight: Weight, scale: Scale) {
+  require 1 <= votes <= max_votes, is_on_scale(own, scale), is_on_scale(group, scale)
+
+  spec span = (scale.best - scale.worst) * 1_000_000_000_000
+  spec rise = adjusted(own, votes, group, weight, scale).units - own.units
+
+  claim rise * votes.isqrt() <= span
+  claim -rise * votes.isqrt() <= span or -rise * votes <= 10 * span
+}
+
 // The limit never applies to ten votes or fewer that are being pulled down.
 pub proof fn few_votes_are_pulled_in_full(
   own: Score,
