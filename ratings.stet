@@ -6,6 +6,7 @@ pub module
 import ./core/bound { bound_by_own_votes }
 import ./core/divided { has_two_camps }
 import ./core/group as groups
+import ./core/placements { Placements }
 import ./core/prior as priors
 import ./core/ranking as rankings
 import ./core/scale as scales
@@ -44,6 +45,9 @@ pub type Ranked<Item: Owned> = rankings.Ranked<Item>
 // How many of an item's votes give one rating.
 pub data Count<Group: Owned, Item: Owned> { group: Group, item: Item, rating: Int, count: Int }
 
+// Which family a group is in.
+pub data Placement<Group: Owned> { group: Group, family: Group }
+
 // Why a call was refused. A refused call changes nothing.
 pub type Refusal = off_scale(Int) | negative_count(Int) | no_such_vote | too_many_votes
 
@@ -63,13 +67,15 @@ pub Refusal is Shown {
 pub type Ratings<Group: Key + Copy + Owned, Item: Key + Copy + Owned> {
   pub readonly scale: Scale,
   by_group: Map<Group, groups.Group<Item>>,
+  placed: Placements<Group>,
 }
   claim every _, members in @by_group { members.scale == @scale and members.votes > 0 }
 
 pub fn Ratings.new(scale: Scale) -> Ratings<Group, Item> {
   claim result.scale == scale and every group: Group { result.votes_in(group) == 0 }
+  claim every group: Group { result.family_of(group) is none }
 
-  Ratings { scale, by_group: Map() }
+  Ratings { scale, by_group: Map(), placed: Placements.new() }
 }
 
 // Records a vote, or `count` votes with the same rating.
@@ -106,6 +112,7 @@ pub fn Ratings.change(edit self, group: Group, item: Item, from: Int, to: Int) f
   claim succeeds == (@scale.has(to) and (old self).count(group, item, from) > 0)
   claim if fails { identical(self, old self) }
   claim @scale == old @scale and every g: Group { @votes_in(g) == (old self).votes_in(g) }
+  claim every g: Group { @family_of(g) == (old self).family_of(g) }
   claim if succeeds {
     every g: Group, i: Item, r: Int {
       @count(g, i, r) + (if g == group and i == item and r == from { 1 } else { 0 })
@@ -126,8 +133,8 @@ pub fn Ratings.count(self, group: Group, item: Item, rating: Int) -> Int {
 // How many votes a group's items have in all.
 pub fn Ratings.votes_in(self, group: Group) -> Int { @by_group.get(group)?.votes else 0 }
 
-// Every count that isn't 0, in no particular order. These are all that has to be saved, since
-// passing each to `add` on a new Ratings gives exactly the same results.
+// Every count that isn't 0, in no particular order. These and the `placements` are all that has to
+// be saved, since passing each to `add` or `place` on a new Ratings gives exactly the same results.
 pub fn Ratings.counts(self) -> List<Count<Group, Item>> {
   claim @agrees_with(result)
   claim every g: Group, i: Item, r: Int { is_listed(result, g, i, r) == (@count(g, i, r) > 0) }
@@ -180,6 +187,42 @@ pub fn Ratings.counts(self) -> List<Count<Group, Item>> {
   }
 
   counts
+}
+
+// Puts a group in a family, and takes it out of any other. It needn't have votes yet. A family may
+// have the same key as a group, and they're still unrelated.
+pub fn Ratings.place(edit self, group: Group, family: Group) {
+  claim @has_votes_of(old self)
+  claim @family_of(group) == family
+  claim every other: Group {
+    other == group or @family_of(other) == (old self).family_of(other)
+  }
+
+  @placed.place(group, family)
+}
+
+// Takes a group out of its family, if it's in one.
+pub fn Ratings.take_out(edit self, group: Group) {
+  claim @has_votes_of(old self)
+  claim @family_of(group) is none
+  claim every other: Group {
+    other == group or @family_of(other) == (old self).family_of(other)
+  }
+
+  @placed.take_out(group)
+}
+
+pub fn Ratings.family_of(self, group: Group) -> Group? { @placed.families.get(group) }
+
+// Each group that's in a family, once, in no particular order.
+pub fn Ratings.placements(self) -> List<Placement<Group>> {
+  claim result.all_distinct(row => row.group)
+  claim every row in result { @family_of(row.group) == row.family }
+  claim every group: Group {
+    @family_of(group) is none or any row in result { row.group == group }
+  }
+
+  @placed.families.map((group, family) => Placement { group, family })
 }
 
 // What has been learned about a group, or none if it has no votes.
@@ -289,6 +332,7 @@ pub spec fn Ratings.differs_by(
   change: Int,
 ) -> Bool {
   @scale == before.scale
+    and every g: Group { @family_of(g) == before.family_of(g) }
     and every g: Group {
       @votes_in(g) - before.votes_in(g) == if g == group { change } else { 0 }
     }
@@ -296,6 +340,13 @@ pub spec fn Ratings.differs_by(
       @count(g, i, r) - before.count(g, i, r)
         == if g == group and i == item and r == rating { change } else { 0 }
     }
+}
+
+// Whether the two have the same scale, counts and totals, however their groups are placed.
+pub spec fn Ratings.has_votes_of(self, other: Ratings<Group, Item>) -> Bool {
+  @scale == other.scale
+    and every g: Group { @votes_in(g) == other.votes_in(g) }
+    and every g: Group, i: Item, r: Int { @count(g, i, r) == other.count(g, i, r) }
 }
 
 // How many of an item's votes give a rating from `low` to `high`, inclusive.

@@ -169,3 +169,28 @@ test "the README's example prints what it says" {
       .map(row => "{row.item} {F64(row.summary.lower_bound).to_fixed(2)}")
     == ["Aria 4.85", "Brio 1.16"]
 }
+
+test "groups are placed, moved and taken out" {
+  var reviews = Ratings<Text, Text>.new(five_stars)
+  reviews.take_out("kettles")
+  expect reviews.placements().is_empty()
+  for group in ["kettles", "toasters", "kettles", "urns"] { reviews.place(group, "kitchen") }
+  reviews.place("toasters", "garden")
+  reviews.take_out("urns")
+  reviews.take_out("kitchen")
+  expect reviews.family_of("toasters") == "garden"
+  expect reviews.family_of("urns") is none and reviews.family_of("kitchen") is none
+  expect reviews.placements().sorted_by(row => row.group[..]) == [
+    Placement { group: "kettles", family: "kitchen" },
+    Placement { group: "toasters", family: "garden" },
+  ]
+}
+
+test "placing changes no count, and a group stays placed without votes" {
+  var reviews = Ratings<Text, Text>.new(five_stars)
+  reviews.add("kettles", "Aria", 5)
+  reviews.place("kettles", "kitchen")
+  expect star_counts(reviews, "Aria") == [0, 0, 0, 0, 1]
+  reviews.withdraw("kettles", "Aria", 5)
+  expect reviews.family_of("kettles") == "kitchen"
+}
