@@ -8,24 +8,15 @@
 import ./cohorts { Cohort }
 import ./scale { Scale }
 import ./score { Score, Weight, is_on_scale, max_weight, mean, one_vote, step }
+import ./search { likeliest }
 
-// The weight that's assumed where the votes can't tell, as in a group of one item. It's a weak
-// guess, which is taken to be off by a factor of e² either way.
+// The weight that's assumed where the votes can't tell, as in a group of one item.
 const default_weight = 10.0
-const log_weight_deviation = 2.0
 
 // An item counts for at most this many degrees of freedom in the estimate of how votes scatter.
 // Otherwise a best seller that everyone agrees on would make every other item's votes look
 // reliable.
 const max_freedom_per_item = 30
-
-// The search starts with two weights for each power of ten, from 1 to `max_weight`. With one for
-// each, it can miss a dip that's next to another.
-const first_stride = 10.0.sqrt()
-const first_guesses = 31
-
-// How often the search halves its stride. Nine times finds the weight to about 0.1%.
-const refinements = 9
 
 // What a group's votes say about an item before its own are looked at.
 pub data Prior {
@@ -53,7 +44,7 @@ pub fn learn(cohorts: [Cohort], scale: Scale) -> Prior {
   claim any cohort in cohorts { cohort.reaches(above_worst) }
 
   noise = noise_in(cohorts)
-  weight = if is_unanimous(cohorts) { default_weight } else { likeliest_weight(cohorts, noise) }
+  weight = likeliest_weight(cohorts, noise, guess: default_weight)
   fit = fit_with(weight, cohorts, noise)
 
   // Both are in range already, but for the rounding of floats. That could otherwise put the average
@@ -69,6 +60,11 @@ pub fn learn(cohorts: [Cohort], scale: Scale) -> Prior {
     vote_deviation: fit.variance.sqrt(),
     evidence: fit.evidence,
   }
+}
+
+fn likeliest_weight(cohorts: [Cohort], noise: Noise, guess: F64) -> F64 {
+  if is_unanimous(cohorts) { return guess }
+  likeliest(guess, weight => misfit(weight, cohorts, noise)).weight
 }
 
 // Whether every vote gave the same rating. Every weight fits such a group perfectly.
@@ -132,43 +128,5 @@ fn misfit(weight: F64, cohorts: [Cohort], noise: Noise) -> F64 {
   fit = fit_with(weight, cohorts, noise)
   var total = noise.degrees_of_freedom * fit.variance.ln() + fit.evidence.ln()
   for cohort in cohorts { total -= F64(cohort.items) * precision(cohort, weight).ln() }
-  total + ((weight / default_weight).ln() / log_weight_deviation).powi(2)
-}
-
-// The misfit can have more than one dip, and the deepest may be a narrow one between two of the
-// first guesses. So the search narrows in on every guess that fits no worse than its neighbors.
-fn likeliest_weight(cohorts: [Cohort], noise: Noise) -> F64 {
-  guesses = List.filled_by(first_guesses, at => candidate(first_stride.powi(at), cohorts, noise))
-  var best = copy guesses[0]
-  for at, start in guesses {
-    nearby = guesses[max(at - 1, 0)..min(at + 2, guesses.size)]
-    if nearby.any(other => other.misfit < start.misfit) { continue }
-    best.consider(bottom_of_dip(start, cohorts, noise))
-  }
-
-  best.weight
-}
-
-// The best weight that's allowed, within a first stride of `start`.
-fn bottom_of_dip(start: Candidate, cohorts: [Cohort], noise: Noise) -> Candidate {
-  var best = start, stride = first_stride
-  for _ in 0..refinements {
-    stride = stride.sqrt()
-    for weight in [best.weight / stride, best.weight * stride] {
-      if 1.0 <= weight <= F64(max_weight) { best.consider(candidate(weight, cohorts, noise)) }
-    }
-  }
-
-  best
-}
-
-type Candidate { weight: F64, misfit: F64 }
-
-fn candidate(weight: F64, cohorts: [Cohort], noise: Noise) -> Candidate {
-  Candidate { weight, misfit: misfit(weight, cohorts, noise) }
-}
-
-// Switches to another weight if it fits better.
-fn Candidate.consider(edit self, other: Candidate) {
-  if other.misfit < @misfit { self = other }
+  total
 }
