@@ -5,6 +5,7 @@ pub module
 
 import ./core/bound { bound_by_own_votes }
 import ./core/divided { has_two_camps }
+import ./core/family as families
 import ./core/group as groups
 import ./core/placements { Placements }
 import ./core/prior as priors
@@ -37,6 +38,9 @@ pub type Summary = summaries.Summary
 // What has been learned about a group, including how many votes its average counts for.
 pub type Prior = priors.Prior
 pub type Weight = scores.Weight
+
+// What has been learned about a family, including its average and how much its groups differ.
+pub type FamilyPrior = families.FamilyPrior
 
 // What a ranking goes by, and one of its rows.
 pub type Order = rankings.Order
@@ -225,6 +229,16 @@ pub fn Ratings.placements(self) -> List<Placement<Group>> {
   @placed.families.map((group, family) => Placement { group, family })
 }
 
+// What has been learned about a family, or none if its groups have no votes.
+pub fn Ratings.family_prior(self, family: Group) -> FamilyPrior? {
+  var voted = @voted_groups_in(family).map(group => @by_group[group].cohorts.in_order())
+  if voted.is_empty() { return none }
+
+  // The order is fixed so that sums of floats don't depend on the order in which groups came.
+  voted.sort()
+  families.learn_family(voted, @scale)
+}
+
 // What has been learned about a group, or none if it has no votes.
 pub fn Ratings.prior(self, group: Group) -> Prior? { @by_group.get(group)?.prior() }
 
@@ -303,6 +317,10 @@ pub fn Ratings.ranking<Group: Key + Copy + Owned, Item: Key + Copy + Owned + Ord
 
   members = @by_group.get(group) else return []
   rankings.rank(members, by)
+}
+
+fn Ratings.voted_groups_in(self, family: Group) -> List<Group> {
+  @placed.groups_in(family).filter(group => @by_group.has(group))
 }
 
 fn Ratings.check(self, rating: Int, count: Int) fails Refusal {

@@ -15,6 +15,9 @@ pub data Cohort {
   squares: i128 = 0,         // The sum of each item's `squares()`.
 }
 
+// This lets a family put its groups in an order that depends on their votes alone.
+pub Cohort is Ordered
+
 pub fn Cohort.votes(self) -> Int { @items * @votes_each }
 
 // The average of the cohort's votes, in steps above the worst rating.

@@ -11,7 +11,7 @@ pub type Group<Item: Key + Copy + Owned> {
   pub readonly scale: Scale,
   pub readonly tallies: Map<Item, Tally>,
   pub readonly votes: Votes,
-  cohorts: Cohorts,
+  pub readonly cohorts: Cohorts,
 }
   claim every _, tally in @tallies { tally.scale == @scale and tally.votes > 0 }
   claim @votes == @tallies.values().sum(tally => tally.votes)

@@ -11,7 +11,7 @@ import ./score { Score, Weight, is_on_scale, max_weight, mean, one_vote, step }
 import ./search { likeliest }
 
 // The weight that's assumed where the votes can't tell, as in a group of one item.
-const default_weight = 10.0
+pub const default_weight = 10.0
 
 // An item counts for at most this many degrees of freedom in the estimate of how votes scatter.
 // Otherwise a best seller that everyone agrees on would make every other item's votes look
@@ -52,14 +52,23 @@ pub fn learn(cohorts: [Cohort], scale: Scale) -> Prior {
   means = cohorts.map(cohort => mean(cohort.points, cohort.votes(), scale))
   lowest = means.min() else panic("there's a cohort")
   highest = means.max() else panic("there's a cohort")
-  units = (fit.average * F64(step)).round().to_int_clamped(0, scale.span() * step)
-  weight_units = (weight * F64(one_vote)).round().to_int_clamped(one_vote, max_weight * one_vote)
   Prior {
-    average: Score.units(scale.worst * step + units).clamp(lowest, highest),
-    weight: Weight.units(weight_units),
+    average: score_at(fit.average, scale).clamp(lowest, highest),
+    weight: weight_of(weight),
     vote_deviation: fit.variance.sqrt(),
     evidence: fit.evidence,
   }
+}
+
+// The nearest Score to this many steps above the worst rating.
+pub fn score_at(steps: F64, scale: Scale) -> Score {
+  units = (steps * F64(step)).round().to_int_clamped(0, scale.span() * step)
+  Score.units(scale.worst * step + units)
+}
+
+// The nearest Weight to this many votes.
+pub fn weight_of(votes: F64) -> Weight {
+  Weight.units((votes * F64(one_vote)).round().to_int_clamped(one_vote, max_weight * one_vote))
 }
 
 fn likeliest_weight(cohorts: [Cohort], noise: Noise, guess: F64) -> F64 {
@@ -68,7 +77,7 @@ fn likeliest_weight(cohorts: [Cohort], noise: Noise, guess: F64) -> F64 {
 }
 
 // Whether every vote gave the same rating. Every weight fits such a group perfectly.
-fn is_unanimous(cohorts: [Cohort]) -> Bool {
+pub fn is_unanimous(cohorts: [Cohort]) -> Bool {
   votes = cohorts.sum(cohort => cohort.votes())
   level = cohorts.sum(cohort => cohort.points) / votes
   cohorts.all(cohort => {
@@ -77,9 +86,9 @@ fn is_unanimous(cohorts: [Cohort]) -> Bool {
 }
 
 // The part of a fit that doesn't depend on the weight.
-type Noise { scatter_within: F64, degrees_of_freedom: F64 }
+pub data Noise { scatter_within: F64, degrees_of_freedom: F64 }
 
-fn noise_in(cohorts: [Cohort]) -> Noise {
+pub fn noise_in(cohorts: [Cohort]) -> Noise {
   var scatter_within = 0.0
   var degrees_of_freedom = cohorts.sum(cohort => cohort.items) - 1
   for cohort in cohorts {
@@ -94,9 +103,9 @@ fn noise_in(cohorts: [Cohort]) -> Noise {
 
 // The group's average, in steps above the worst rating, and the variance of a vote, as they'd be
 // estimated if the weight were known.
-type Fit { average: F64, variance: F64, evidence: F64 }
+pub data Fit { average: F64, variance: F64, evidence: F64 }
 
-fn fit_with(weight: F64, cohorts: [Cohort], noise: Noise) -> Fit {
+pub fn fit_with(weight: F64, cohorts: [Cohort], noise: Noise) -> Fit {
   var evidence = 0.0, weighted_sum = 0.0
   for cohort in cohorts {
     share = F64(cohort.items) * precision(cohort, weight)
@@ -118,7 +127,7 @@ fn fit_with(weight: F64, cohorts: [Cohort], noise: Noise) -> Fit {
 }
 
 // The variance of a vote, divided by that of an item's average around the group's.
-fn precision(cohort: Cohort, weight: F64) -> F64 {
+pub fn precision(cohort: Cohort, weight: F64) -> F64 {
   votes = F64(cohort.votes_each)
   votes * weight / (votes + weight)
 }

@@ -1,0 +1,158 @@
+// Learns a family's average, and how much its groups really differ.
+//
+// The model is that of prior.stet with one more level: groups' true averages scatter around the
+// family's. So there are two weights, one for items and one for groups. They're fitted together,
+// since in groups of one item only their joint effect can be seen.
+
+import ./cohorts { Cohort }
+import ./prior {
+  Fit, default_weight, fit_with, is_unanimous, learn, noise_in, precision, score_at, weight_of,
+}
+import ./scale { Scale }
+import ./score { Score, Weight, is_on_scale }
+import ./search { Candidate, likeliest }
+
+// A group counts for at most this many items in the estimates of how votes and items scatter.
+// Otherwise one huge group would decide both for all of the others.
+const max_items_per_group = 30
+
+// Groups may differ by far more than votes do. A fit that couldn't say so, by a weight below one,
+// would blame their items instead. This allows for a thousand times more.
+const lowest_power = -6
+
+// What a family's votes say about a group before its own are looked at.
+pub data FamilyPrior {
+  // The average of the groups' averages. Well-known groups count about equally, so a huge one
+  // doesn't set the standard alone.
+  average: Score,
+  // The standard deviation of the groups' true averages, which is how much they really differ.
+  group_deviation: F64,
+  // How many votes `average` counts for in a group's average. It's high when the groups are alike.
+  weight: Weight,
+  // The weight that suits the family's items, which each group's own leans toward.
+  item_weight: Weight,
+  // These two are as in a group's Prior.
+  vote_deviation: F64,
+  evidence: F64,
+  // How many of the family's groups have votes.
+  groups: Int,
+}
+
+// Each of `groups` is the cohorts of a group that has votes.
+pub fn learn_family(groups: [List<Cohort>], scale: Scale) -> FamilyPrior {
+  require not groups.is_empty(), groups.all(cohorts => not cohorts.is_empty())
+
+  claim result.groups == groups.size and is_on_scale(result.average, scale)
+  claim any cohorts in groups { learn(cohorts, scale).average <= result.average }
+  claim any cohorts in groups { learn(cohorts, scale).average >= result.average }
+
+  alone = groups.map(cohorts => learn(cohorts, scale).average)
+  lowest = alone.min() else panic("there's a group")
+  highest = alone.max() else panic("there's a group")
+  is_one_rating = lowest == highest and groups.all(cohorts => is_unanimous(cohorts))
+
+  (item_weight, weight) = if is_one_rating {
+    (default_weight, default_weight)
+  } else {
+    likeliest_weights(groups)
+  }
+
+  pool = pool_with(item_weight, groups)
+  fit = pool.fit_with(weight)
+
+  // The fit weighs each group's items afresh, which could put it beyond every group's own average.
+  FamilyPrior {
+    average: score_at(fit.average, scale).clamp(lowest, highest),
+    group_deviation: pool.group_deviation(weight, fit),
+    weight: weight_of(weight),
+    item_weight: weight_of(item_weight),
+    vote_deviation: fit.variance.sqrt(),
+    evidence: fit.evidence,
+    groups: groups.size,
+  }
+}
+
+// The weights for items and for groups. Each try at the first is judged with its own best second.
+fn likeliest_weights(groups: [List<Cohort>]) -> (F64, F64) {
+  for_items = likeliest(default_weight, weight => pool_with(weight, groups).likeliest().misfit)
+  (for_items.weight, pool_with(for_items.weight, groups).likeliest().weight)
+}
+
+// What the groups show once the items' weight is settled, which is the part of a fit that doesn't
+// depend on the groups' weight.
+type Pool { members: List<Member>, scatter: F64, degrees_of_freedom: F64, doubt: F64 }
+
+// A group's average, in steps above the worst rating, and how many votes that's worth.
+type Member { average: F64, evidence: F64 }
+
+fn pool_with(item_weight: F64, groups: [List<Cohort>]) -> Pool {
+  var pool = Pool {
+    members: [],
+    scatter: 0.0,
+    degrees_of_freedom: F64(groups.size - 1),
+    doubt: 0.0,
+  }
+
+  for cohorts in groups {
+    noise = noise_in(cohorts)
+    fit = fit_with(item_weight, cohorts, noise)
+    var doubt = fit.evidence.ln()
+    for cohort in cohorts {
+      doubt -= F64(cohort.items) * precision(cohort, item_weight).ln()
+    }
+
+    share = min(1.0, F64(max_items_per_group) / F64(cohorts.sum(cohort => cohort.items)))
+    pool.members.push(Member { average: fit.average, evidence: fit.evidence })
+    pool.scatter += share * noise.degrees_of_freedom * fit.variance
+    pool.degrees_of_freedom += share * noise.degrees_of_freedom
+    pool.doubt += share * doubt
+  }
+
+  pool
+}
+
+fn Pool.likeliest(self) -> Candidate {
+  likeliest(default_weight, weight => @misfit(weight), lowest_power)
+}
+
+fn Pool.misfit(self, weight: F64) -> F64 {
+  fit = @fit_with(weight)
+  var total = @degrees_of_freedom * fit.variance.ln() + @doubt + fit.evidence.ln()
+  for member in @members { total -= member.precision(weight).ln() }
+  total
+}
+
+// The family's average and the variance of a vote, as they'd be estimated at this weight.
+fn Pool.fit_with(self, weight: F64) -> Fit {
+  var evidence = 0.0, weighted_sum = 0.0
+  for member in @members {
+    share = member.precision(weight)
+    evidence += share
+    weighted_sum += share * member.average
+  }
+
+  average = weighted_sum / evidence
+  var scatter = @scatter
+  for member in @members {
+    scatter += member.precision(weight) * (member.average - average).powi(2)
+  }
+
+  // A family of one vote has no degrees of freedom, and no scatter either.
+  variance = if @degrees_of_freedom == 0.0 { 0.0 } else { scatter / @degrees_of_freedom }
+  Fit { average, variance, evidence }
+}
+
+// The variance of a vote, divided by that of the group's average around the family's.
+fn Member.precision(self, weight: F64) -> F64 { @evidence * weight / (@evidence + weight) }
+
+// How far a group's true average is expected to be from the family's, given its votes. That can't
+// be read from the weight, which says nothing where votes don't scatter at all.
+fn Pool.group_deviation(self, weight: F64, fit: Fit) -> F64 {
+  var total = 0.0
+  for member in @members {
+    both = member.evidence + weight
+    total += (member.evidence / both * (member.average - fit.average)).powi(2) + fit.variance / both
+  }
+
+  (total / F64(@members.size)).sqrt()
+}
