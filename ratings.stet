@@ -7,6 +7,7 @@ import ./core/bound { bound_by_own_votes }
 import ./core/divided { has_two_camps }
 import ./core/family as families
 import ./core/group as groups
+import ./core/leaning { newcomer }
 import ./core/placements { Placements }
 import ./core/prior as priors
 import ./core/ranking as rankings
@@ -239,8 +240,13 @@ pub fn Ratings.family_prior(self, family: Group) -> FamilyPrior? {
   families.learn_family(voted, @scale)
 }
 
-// What has been learned about a group, or none if it has no votes.
-pub fn Ratings.prior(self, group: Group) -> Prior? { @by_group.get(group)?.prior() }
+// What has been learned about a group, with its family's help if it's in one. A group without votes
+// has what its family expects of a newcomer, or none if there's no family with votes.
+pub fn Ratings.prior(self, group: Group) -> Prior? {
+  family = @learned_by_family_of(group)
+  members = @by_group.get(group) else return newcomer(try family)
+  members.prior_in(family)
+}
 
 // An item's scores as of the latest vote, or none if it has no votes.
 pub fn Ratings.summary(self, group: Group, item: Item) -> Summary? {
@@ -283,7 +289,7 @@ pub fn Ratings.summary(self, group: Group, item: Item) -> Summary? {
   prove @sum_of_ratings(group, item) == tally.sum_of_ratings(@scale.best)
   proof tallies.totals_match_counts(tally)
 
-  summaries.summarize(tally, members.prior())
+  summaries.summarize(tally, members.prior_in(@learned_by_family_of(group)))
 }
 
 // Every item of a group that has votes, best first. It learns from the group just once, so it's
@@ -311,12 +317,21 @@ pub fn Ratings.ranking<Group: Key + Copy + Owned, Item: Key + Copy + Owned + Ord
     every earlier in 0..later { rankings.ranks_above(result[earlier], result[later], by) }
   }
 
-  // The group's average is never beyond all of its items'.
-  claim result.is_empty() or any row in result { row.summary.average <= row.summary.group_average }
-  claim result.is_empty() or any row in result { row.summary.average >= row.summary.group_average }
+  // Outside a family, the group's average is never beyond all of its items'.
+  claim if @family_of(group) is none and not result.is_empty() {
+    any row in result { row.summary.average <= row.summary.group_average }
+  }
+
+  claim if @family_of(group) is none and not result.is_empty() {
+    any row in result { row.summary.average >= row.summary.group_average }
+  }
 
   members = @by_group.get(group) else return []
-  rankings.rank(members, by)
+  rankings.rank(members, members.prior_in(@learned_by_family_of(group)), by)
+}
+
+fn Ratings.learned_by_family_of(self, group: Group) -> FamilyPrior? {
+  @family_prior(try @placed.families.get(group))
 }
 
 fn Ratings.voted_groups_in(self, family: Group) -> List<Group> {
@@ -410,8 +425,8 @@ pub spec fn votes_listed<Group: Key + Copy + Owned, Item: Key + Copy + Owned>(
   counts.sum(row => if row.group == group { row.count } else { 0 })
 }
 
-// Results depend only on the votes that a group has now: not on how they got there, and not on
-// other groups. This isn't in proved.stet because its proof reads private fields.
+// Outside a family, results depend only on the votes that a group has now: not on how they got
+// there, and not on other groups. This isn't in proved.stet because its proof reads private fields.
 pub proof fn same_votes_same_results(
   a: Ratings<Text, Text>,
   b: Ratings<Text, Text>,
@@ -419,6 +434,7 @@ pub proof fn same_votes_same_results(
   item: Text,
 ) {
   require a.scale == b.scale, every i: Text, r: Int { a.count(group, i, r) == b.count(group, i, r) }
+  require a.family_of(group) is none, b.family_of(group) is none
 
   claim if a.prior(group) returns first and b.prior(group) returns second {
     identical(first, second)

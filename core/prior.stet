@@ -71,7 +71,7 @@ pub fn weight_of(votes: F64) -> Weight {
   Weight.units((votes * F64(one_vote)).round().to_int_clamped(one_vote, max_weight * one_vote))
 }
 
-fn likeliest_weight(cohorts: [Cohort], noise: Noise, guess: F64) -> F64 {
+pub fn likeliest_weight(cohorts: [Cohort], noise: Noise, guess: F64) -> F64 {
   if is_unanimous(cohorts) { return guess }
   likeliest(guess, weight => misfit(weight, cohorts, noise)).weight
 }

@@ -1,7 +1,8 @@
 // Puts a group's items in order.
 
 import ./group { Group }
-import ./score { Score }
+import ./prior { Prior }
+import ./score { Score, is_on_scale }
 import ./summary { Summary, summarize }
 
 // What a ranking goes by.
@@ -12,9 +13,10 @@ pub data Ranked<Item: Owned> { item: Item, summary: Summary }
 // Every item, best first. Ties go to the higher score, then more votes, then the lesser key.
 pub fn rank<Item: Key + Copy + Owned + Ordered>(
   group: Group<Item>,
+  prior: Prior,
   order: Order,
 ) -> List<Ranked<Item>> {
-  require group.votes > 0
+  require is_on_scale(prior.average, group.scale)
 
   claim result.size == group.tallies.size
   claim result.all_distinct(row => row.item)
@@ -23,14 +25,13 @@ pub fn rank<Item: Key + Copy + Owned + Ordered>(
   }
 
   claim every row in result {
-    group.tallies.get(row.item) is some(tally) and row.summary == summarize(tally, group.prior())
+    group.tallies.get(row.item) is some(tally) and row.summary == summarize(tally, prior)
   }
 
   claim every later in 0..result.size {
     every earlier in 0..later { ranks_above(result[earlier], result[later], order) }
   }
 
-  prior = group.prior()
   var rows = group.tallies.map((item, tally) => Ranked { item, summary: summarize(tally, prior) })
   rows.sort_with((a, b) => {
     (ours, theirs) = (merit(a.summary, order), merit(b.summary, order))

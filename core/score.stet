@@ -22,7 +22,7 @@ pub type Weight = Decimal(3) where one_vote <= it.units <= max_weight * one_vote
 pub const one_vote = 1000
 
 // Any item may owe this many of its votes to luck.
-const lucky_votes = 10
+pub const lucky_votes = 10
 
 pub fn is_on_scale(score: Score, scale: Scale) -> Bool {
   scale.worst * step <= score.units <= scale.best * step

@@ -1,0 +1,74 @@
+// What a group learns when it has a family to lean on, as well as its own votes.
+
+import ./cohorts { Cohort }
+import ./family { FamilyPrior }
+import ./prior { Prior, fit_with, learn, likeliest_weight, noise_in, score_at, weight_of }
+import ./scale { Scale }
+import ./score { is_on_scale, lucky_votes }
+
+// How many votes the family counts for in a group's estimate of how votes scatter. On their own, a
+// few that happen to agree would look certain.
+const borrowed_votes = 10.0
+
+// A group that's more than this many standard errors from its family has shown that it's different.
+// Chance does that to fewer than one group in ten thousand.
+const telling_errors = 4.0
+
+pub fn lean(cohorts: [Cohort], family: FamilyPrior, scale: Scale) -> Prior {
+  require not cohorts.is_empty(), is_on_scale(family.average, scale)
+
+  spec own = learn(cohorts, scale)
+
+  claim is_on_scale(result.average, scale)
+  claim own.average <= result.average <= family.average
+    or family.average <= result.average <= own.average
+  claim if family.groups == 1 { identical(result, own) }
+
+  alone = learn(cohorts, scale)
+  if family.groups == 1 { return alone }
+
+  noise = noise_in(cohorts)
+  weight = likeliest_weight(cohorts, noise, guess: F64(family.item_weight))
+  fit = fit_with(weight, cohorts, noise)
+  freedom = F64(cohorts.sum(cohort => cohort.votes()) - 1)
+  variance = (freedom * fit.variance + borrowed_votes * family.vote_deviation.powi(2))
+    / (freedom + borrowed_votes)
+
+  gap = F64(family.average) - F64(scale.worst) - fit.average
+  share = family_share(gap, fit.evidence, variance, family)
+
+  // The new weight shifts the average too, and that may not take it away from the family's.
+  average = score_at(fit.average + share * gap, scale)
+  Prior {
+    average: average.clamp(min(alone.average, family.average), max(alone.average, family.average)),
+    weight: weight_of(weight),
+    vote_deviation: variance.sqrt(),
+    evidence: 1.0 / ((1.0 - share) / fit.evidence + share.powi(2) / family.evidence),
+  }
+}
+
+// The share of the gap up to the family's average that's closed, for a group whose own average is
+// worth `evidence` votes.
+//
+// Thousands of groups that are alike give the family a weight that would swamp the one that isn't.
+// So the share falls away once the gap is too wide for chance, but for what a few votes could
+// explain.
+fn family_share(gap: F64, evidence: F64, variance: F64, family: FamilyPrior) -> F64 {
+  learned = F64(family.weight) / (F64(family.weight) + evidence)
+  by_chance = telling_errors.powi(2) * max(variance, family.vote_deviation.powi(2)) / evidence
+  if gap.powi(2) <= by_chance { return learned }
+
+  // As with items, good votes are doubted for longer, since flukes are what would top a list.
+  doubted_votes = if gap < 0.0 { F64(lucky_votes) } else { 1.0 }
+  min(learned, max(by_chance / gap.powi(2), doubted_votes / evidence))
+}
+
+// What's expected of a group that has no votes yet.
+pub fn newcomer(family: FamilyPrior) -> Prior {
+  Prior {
+    average: family.average,
+    weight: family.item_weight,
+    vote_deviation: family.vote_deviation,
+    evidence: 1.0 / (1.0 / F64(family.weight) + 1.0 / family.evidence),
+  }
+}
