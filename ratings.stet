@@ -46,6 +46,7 @@ pub type FamilyPrior = families.FamilyPrior
 // What a ranking goes by, and one of its rows.
 pub type Order = rankings.Order
 pub type Ranked<Item: Owned> = rankings.Ranked<Item>
+pub type RankedInFamily<Group: Owned, Item: Owned> = rankings.RankedInFamily<Group, Item>
 
 // How many of an item's votes give one rating.
 pub data Count<Group: Owned, Item: Owned> { group: Group, item: Item, rating: Int, count: Int }
@@ -328,6 +329,27 @@ pub fn Ratings.ranking<Group: Key + Copy + Owned, Item: Key + Copy + Owned + Ord
 
   members = @by_group.get(group) else return []
   rankings.rank(members, members.prior_in(@learned_by_family_of(group)), by)
+}
+
+// Every item that has votes in a family's groups, best first. It learns from the family just once,
+// so it's much faster than a `ranking` of each group.
+pub fn Ratings.family_ranking<Group: Key + Copy + Owned + Ordered, Item: Key + Copy + Owned + Ordered>(
+  self,
+  family: Group,
+  by: Order = :lower_bound,
+) -> List<RankedInFamily<Group, Item>> {
+  learned = @family_prior(family)
+  var rows = List<RankedInFamily<Group, Item>>()
+  for group in @voted_groups_in(family) {
+    members = @by_group[group]
+    prior = members.prior_in(learned)
+    for item, tally in members.tallies {
+      rows.push(RankedInFamily { group, item, summary: summaries.summarize(tally, prior) })
+    }
+  }
+
+  rankings.sort_family(edit rows, by)
+  rows
 }
 
 fn Ratings.learned_by_family_of(self, group: Group) -> FamilyPrior? {

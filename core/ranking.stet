@@ -1,4 +1,4 @@
-// Puts a group's items in order.
+// Puts a group's or a family's items in order.
 
 import ./group { Group }
 import ./prior { Prior }
@@ -9,6 +9,8 @@ import ./summary { Summary, summarize }
 pub type Order = lower_bound | score
 
 pub data Ranked<Item: Owned> { item: Item, summary: Summary }
+
+pub data RankedInFamily<Name: Owned, Item: Owned> { group: Name, item: Item, summary: Summary }
 
 // Every item, best first. Ties go to the higher score, then more votes, then the lesser key.
 pub fn rank<Item: Key + Copy + Owned + Ordered>(
@@ -39,6 +41,18 @@ pub fn rank<Item: Key + Copy + Owned + Ordered>(
   })
 
   rows
+}
+
+// Puts the best first. Ties go as in a group, but to the lesser group before the lesser item.
+pub fn sort_family<Name: Key + Copy + Owned + Ordered, Item: Key + Copy + Owned + Ordered>(
+  edit rows: List<RankedInFamily<Name, Item>>,
+  order: Order,
+) {
+  rows.sort_with((a, b) => {
+    (ours, theirs) = (merit(a.summary, order), merit(b.summary, order))
+    if ours != theirs { return ours > theirs }
+    if a.group == b.group { a.item < b.item } else { a.group < b.group }
+  })
 }
 
 fn merit(summary: Summary, order: Order) -> (Score, Score, Int) {
