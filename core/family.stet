@@ -6,7 +6,8 @@
 
 import ./cohorts { Cohort }
 import ./prior {
-  Fit, default_weight, fit_with, is_unanimous, learn, noise_in, precision, score_at, weight_of,
+  Fit, default_weight, fit_with, is_unanimous, learn, noise_in, precision, score_at, surprise,
+  weight_of,
 }
 import ./scale { Scale }
 import ./score { Score, Weight, is_on_scale }
@@ -74,7 +75,7 @@ pub fn learn_family(groups: [List<Cohort>], scale: Scale) -> FamilyPrior {
 
 // The weights for items and for groups. Each try at the first is judged with its own best second.
 fn likeliest_weights(groups: [List<Cohort>]) -> (F64, F64) {
-  for_items = likeliest(default_weight, weight => pool_with(weight, groups).likeliest().misfit)
+  for_items = likeliest(weight => pool_with(weight, groups).likeliest().misfit + surprise(weight))
   (for_items.weight, pool_with(for_items.weight, groups).likeliest().weight)
 }
 
@@ -112,7 +113,7 @@ fn pool_with(item_weight: F64, groups: [List<Cohort>]) -> Pool {
 }
 
 fn Pool.likeliest(self) -> Candidate {
-  likeliest(default_weight, weight => @misfit(weight), lowest_power)
+  likeliest(weight => @misfit(weight) + surprise(weight), lowest_power)
 }
 
 fn Pool.misfit(self, weight: F64) -> F64 {

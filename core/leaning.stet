@@ -2,12 +2,15 @@
 
 import ./cohorts { Cohort }
 import ./family { FamilyPrior }
-import ./prior { Prior, fit_with, learn, likeliest_weight, noise_in, score_at, weight_of }
+import ./prior {
+  Noise, Prior, fit_with, is_unanimous, learn, likeliest_weight, noise_in, score_at, surprise,
+  weight_of,
+}
 import ./scale { Scale }
 import ./score { is_on_scale, lucky_votes }
 
 // How many votes the family counts for in a group's estimate of how votes scatter. On their own, a
-// few that happen to agree would look certain.
+// few that happen to agree would look certain, and make every difference between items look real.
 const borrowed_votes = 10.0
 
 // A group that's more than this many standard errors from its family has shown that it's different.
@@ -27,13 +30,14 @@ pub fn lean(cohorts: [Cohort], family: FamilyPrior, scale: Scale) -> Prior {
   alone = learn(cohorts, scale)
   if family.groups == 1 { return alone }
 
-  noise = noise_in(cohorts)
-  weight = likeliest_weight(cohorts, noise, guess: F64(family.item_weight))
-  fit = fit_with(weight, cohorts, noise)
-  freedom = F64(cohorts.sum(cohort => cohort.votes()) - 1)
-  variance = (freedom * fit.variance + borrowed_votes * family.vote_deviation.powi(2))
-    / (freedom + borrowed_votes)
+  (noise, variance) = steadied_noise(cohorts, family)
+  weight = if is_unanimous(cohorts) {
+    F64(family.item_weight)
+  } else {
+    likeliest_weight(cohorts, noise, tried => surprise_in(family, tried))
+  }
 
+  fit = fit_with(weight, cohorts, noise)
   gap = F64(family.average) - F64(scale.worst) - fit.average
   share = family_share(gap, fit.evidence, variance, family)
 
@@ -45,6 +49,27 @@ pub fn lean(cohorts: [Cohort], family: FamilyPrior, scale: Scale) -> Prior {
     vote_deviation: variance.sqrt(),
     evidence: 1.0 / ((1.0 - share) / fit.evidence + share.powi(2) / family.evidence),
   }
+}
+
+// The group's noise and the variance of its votes, with the family's mixed in.
+fn steadied_noise(cohorts: [Cohort], family: FamilyPrior) -> (Noise, F64) {
+  own = noise_in(cohorts)
+  items = cohorts.sum(cohort => cohort.items)
+  borrowed = borrowed_votes * family.vote_deviation.powi(2)
+
+  // An item's first vote can't show any scatter.
+  repeats = F64(cohorts.sum(cohort => cohort.votes()) - items)
+  counted = own.degrees_of_freedom - F64(items - 1)
+  scatter = if repeats == 0.0 { 0.0 } else { own.scatter_within / counted * repeats }
+  variance = (scatter + borrowed) / (repeats + borrowed_votes)
+  (Noise { ..own, scatter_within: counted * variance }, variance)
+}
+
+// A weight's misfit before the group's votes are seen. The family's is taken to be off by a factor
+// of only e, or among thousands of small groups, a few would fit their weight to a fluke. A group
+// whose votes show that it's different is judged as it would be alone.
+fn surprise_in(family: FamilyPrior, weight: F64) -> F64 {
+  min((weight / F64(family.item_weight)).ln().powi(2), telling_errors.powi(2) + surprise(weight))
 }
 
 // The share of the gap up to the family's average that's closed, for a group whose own average is

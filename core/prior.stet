@@ -10,8 +10,10 @@ import ./scale { Scale }
 import ./score { Score, Weight, is_on_scale, max_weight, mean, one_vote, step }
 import ./search { likeliest }
 
-// The weight that's assumed where the votes can't tell, as in a group of one item.
+// The weight that's assumed where the votes can't tell, as in a group of one item. It's a weak
+// guess, which is taken to be off by a factor of e² either way.
 pub const default_weight = 10.0
+const log_weight_deviation = 2.0
 
 // An item counts for at most this many degrees of freedom in the estimate of how votes scatter.
 // Otherwise a best seller that everyone agrees on would make every other item's votes look
@@ -44,7 +46,12 @@ pub fn learn(cohorts: [Cohort], scale: Scale) -> Prior {
   claim any cohort in cohorts { cohort.reaches(above_worst) }
 
   noise = noise_in(cohorts)
-  weight = likeliest_weight(cohorts, noise, guess: default_weight)
+  weight = if is_unanimous(cohorts) {
+    default_weight
+  } else {
+    likeliest_weight(cohorts, noise, surprise)
+  }
+
   fit = fit_with(weight, cohorts, noise)
 
   // Both are in range already, but for the rounding of floats. That could otherwise put the average
@@ -71,9 +78,13 @@ pub fn weight_of(votes: F64) -> Weight {
   Weight.units((votes * F64(one_vote)).round().to_int_clamped(one_vote, max_weight * one_vote))
 }
 
-pub fn likeliest_weight(cohorts: [Cohort], noise: Noise, guess: F64) -> F64 {
-  if is_unanimous(cohorts) { return guess }
-  likeliest(guess, weight => misfit(weight, cohorts, noise)).weight
+pub fn likeliest_weight(cohorts: [Cohort], noise: Noise, surprise_at: fn(F64) -> F64) -> F64 {
+  likeliest(weight => misfit(weight, cohorts, noise) + surprise_at(weight)).weight
+}
+
+// A weight's misfit before any votes are seen.
+pub fn surprise(weight: F64) -> F64 {
+  ((weight / default_weight).ln() / log_weight_deviation).powi(2)
 }
 
 // Whether every vote gave the same rating. Every weight fits such a group perfectly.

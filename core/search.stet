@@ -2,9 +2,6 @@
 
 import ./score { max_weight }
 
-// A guess at the weight is a weak one, which is taken to be off by a factor of e² either way.
-const log_weight_deviation = 2.0
-
 // The search starts with two weights for each power of ten. With one for each, it can miss a dip
 // that's next to another.
 const first_stride = 10.0.sqrt()
@@ -18,43 +15,41 @@ const refinements = 9
 // A misfit is minus twice the log of how likely a weight is, give or take a constant.
 pub data Candidate { weight: F64, misfit: F64 }
 
-// The likeliest weight from 10 to the `lowest_power` up to `max_weight`, given the votes' misfit
-// and a guess that's made without them.
+// The likeliest weight from 10 to the `lowest_power` up to `max_weight`.
 //
 // The misfit can have more than one dip, and the deepest may be a narrow one between two of the
 // first tries. So the search narrows in on every try that fits no worse than its neighbors.
-pub fn likeliest(guess: F64, misfit: fn(F64) -> F64, lowest_power: Int = 0) -> Candidate {
+pub fn likeliest(misfit: fn(F64) -> F64, lowest_power: Int = 0) -> Candidate {
   lowest = 10.0.powi(lowest_power)
   tries = List.filled_by(2 * (highest_power - lowest_power) + 1, at => {
-    candidate(lowest * first_stride.powi(at), guess, misfit)
+    candidate(lowest * first_stride.powi(at), misfit)
   })
 
   var best = copy tries[0]
   for at, start in tries {
     nearby = tries[max(at - 1, 0)..min(at + 2, tries.size)]
     if nearby.any(other => other.misfit < start.misfit) { continue }
-    best.consider(bottom_of_dip(start, lowest, guess, misfit))
+    best.consider(bottom_of_dip(start, lowest, misfit))
   }
 
   best
 }
 
 // The best weight that's allowed, within a first stride of `start`.
-fn bottom_of_dip(start: Candidate, lowest: F64, guess: F64, misfit: fn(F64) -> F64) -> Candidate {
+fn bottom_of_dip(start: Candidate, lowest: F64, misfit: fn(F64) -> F64) -> Candidate {
   var best = start, stride = first_stride
   for _ in 0..refinements {
     stride = stride.sqrt()
     for weight in [best.weight / stride, best.weight * stride] {
-      if lowest <= weight <= F64(max_weight) { best.consider(candidate(weight, guess, misfit)) }
+      if lowest <= weight <= F64(max_weight) { best.consider(candidate(weight, misfit)) }
     }
   }
 
   best
 }
 
-fn candidate(weight: F64, guess: F64, misfit: fn(F64) -> F64) -> Candidate {
-  surprise = ((weight / guess).ln() / log_weight_deviation).powi(2)
-  Candidate { weight, misfit: misfit(weight) + surprise }
+fn candidate(weight: F64, misfit: fn(F64) -> F64) -> Candidate {
+  Candidate { weight, misfit: misfit(weight) }
 }
 
 // Switches to another weight if it fits better.

@@ -1,11 +1,14 @@
 expect 10.pow(highest_power) == max_weight
 
-test "where every weight fits alike, the guess is the likeliest" {
-  guess = each(1.0, 10.0, 37.5, 1e15)
-  expect (likeliest(guess, _ => 0.0).weight / guess).is_near(1.0, 0.002)
+fn off_from(best: F64, weight: F64) -> F64 { (weight / best).ln().abs() }
+
+test "the best weight is found anywhere in the range" {
+  best = each(1.0, 10.0, 37.5, 1e15)
+  expect (likeliest(weight => off_from(best, weight)).weight / best).is_near(1.0, 0.002)
 }
 
 test "a weight is below one only if that's allowed" {
-  expect likeliest(0.02, _ => 0.0).weight == 1.0
-  expect (likeliest(0.02, _ => 0.0, lowest_power: -3).weight / 0.02).is_near(1.0, 0.002)
+  expect likeliest(weight => off_from(0.02, weight)).weight == 1.0
+  found = likeliest(weight => off_from(0.02, weight), lowest_power: -3)
+  expect (found.weight / 0.02).is_near(1.0, 0.002)
 }

@@ -86,3 +86,25 @@ test "a group's weight is the family's where its votes can't tell, and its own w
     expect (F64(prior.weight) / F64(home.item_weight)).is_near(1.0, 0.002)
   }
 }
+
+test "a small group whose items plainly differ has its own weight, however alike others' items are" {
+  var shop = Shop.new(five_stars)
+  for n in 0..500 {
+    for item in 0..3 {
+      for rating in [3, 5] { shop.add("uniform {n}", item, rating, count: 500_000) }
+    }
+
+    shop.place("uniform {n}", "home")
+  }
+
+  for item in 0..3 {
+    for rating in [1 + item, 3 + item] { shop.add("varied", item, rating, count: 10) }
+  }
+
+  alone = shop.prior("varied")?.weight else panic("it has votes")
+  shop.place("varied", "home")
+  expect shop.family_prior("home") is some(home) and home.item_weight > 10_000
+  expect alone < 2
+    and shop.prior("varied") is some(varied)
+    and F64(varied.weight).is_near(F64(alone), 0.05)
+}
