@@ -47,23 +47,11 @@ pub fn learn_family(groups: [List<Cohort>], scale: Scale) -> FamilyPrior {
   claim any cohorts in groups { learn(cohorts, scale).average <= result.average }
   claim any cohorts in groups { learn(cohorts, scale).average >= result.average }
 
-  alone = groups.map(cohorts => learn(cohorts, scale).average)
-  lowest = alone.min() else panic("there's a group")
-  highest = alone.max() else panic("there's a group")
-  is_one_rating = lowest == highest and groups.all(cohorts => is_unanimous(cohorts))
-
-  (item_weight, weight) = if is_one_rating {
-    (default_weight, default_weight)
-  } else {
-    likeliest_weights(groups)
-  }
-
+  (item_weight, weight) = likeliest_weights(groups)
   pool = pool_with(item_weight, groups)
   fit = pool.fit_with(weight)
-
-  // The fit weighs each group's items afresh, which could put it beyond every group's own average.
   FamilyPrior {
-    average: score_at(fit.average, scale).clamp(lowest, highest),
+    average: among_groups(score_at(fit.average, scale), groups, scale),
     group_deviation: pool.group_deviation(weight, fit),
     weight: weight_of(weight),
     item_weight: weight_of(item_weight),
@@ -73,11 +61,33 @@ pub fn learn_family(groups: [List<Cohort>], scale: Scale) -> FamilyPrior {
   }
 }
 
+// The fit weighs each group's items afresh, which could put it beyond the average that every group
+// has alone. Those take long to learn, so this stops once it has seen one on each side.
+fn among_groups(average: Score, groups: [List<Cohort>], scale: Scale) -> Score {
+  var lowest = learn(groups[0], scale).average
+  var highest = lowest
+  for cohorts in groups[1..] {
+    if lowest <= average <= highest { return average }
+    alone = learn(cohorts, scale).average
+    lowest = min(lowest, alone)
+    highest = max(highest, alone)
+  }
+
+  average.clamp(lowest, highest)
+}
+
 // The weights for items and for groups. Each try at the first is judged with its own best second.
 fn likeliest_weights(groups: [List<Cohort>]) -> (F64, F64) {
+  if groups.all(cohorts => is_unanimous(cohorts) and level_of(cohorts) == level_of(groups[0])) {
+    return (default_weight, default_weight)
+  }
+
   for_items = likeliest(weight => pool_with(weight, groups).likeliest().misfit + surprise(weight))
   (for_items.weight, pool_with(for_items.weight, groups).likeliest().weight)
 }
+
+// The rating that a unanimous group's votes give, in steps above the worst.
+fn level_of(cohorts: [Cohort]) -> Int { cohorts[0].points / cohorts[0].votes() }
 
 // What the groups show once the items' weight is settled, which is the part of a fit that doesn't
 // depend on the groups' weight.
@@ -119,7 +129,15 @@ fn Pool.likeliest(self) -> Candidate {
 fn Pool.misfit(self, weight: F64) -> F64 {
   fit = @fit_with(weight)
   var total = @degrees_of_freedom * fit.variance.ln() + @doubt + fit.evidence.ln()
-  for member in @members { total -= member.precision(weight).ln() }
+
+  // A log for each group would be most of the time that a family takes. A precision is at most
+  // `max_weight`, so sixteen can share one without overflow.
+  for chunk in @members.chunks(16) {
+    var product = 1.0
+    for member in chunk { product *= member.precision(weight) }
+    total -= product.ln()
+  }
+
   total
 }
 
