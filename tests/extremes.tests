@@ -64,3 +64,30 @@ test "rare successes are told apart" {
 
   expect clicks.ranking("banners").map(row => row.item) == [5, 4, 3, 2, 1]
 }
+
+test "families of groups with wildly different counts are ranked" (seed: Int) {
+  scale = each(pass_fail, five_stars, Scale { worst: 999, best: 1000 }, widest)
+  var rng = random.new(seed), votes = Ratings<Int, Int>.new(scale)
+  ends: List<Int> = [scale.worst, scale.best - 1, scale.best]
+  for _ in 0..=rng.below(16) {
+    group = rng.below(5)
+    count = min(10.pow(rng.below(16)), max_votes - votes.votes_in(group))
+    votes.add(group, rng.below(3), ends[rng.below(3)], count)
+  }
+
+  alone = copy votes
+  for group in 0..6 { votes.place(group, 0) }
+  family = votes.family_prior(0) else panic("the family has votes")
+  expect 0.0 <= family.group_deviation <= F64(scale.span())
+
+  rows = votes.family_ranking(0)
+  for group in 0..6 {
+    prior = votes.prior(group) else panic("its family has votes")
+    own = alone.prior(group)?.average else family.average
+    expect min(own, family.average) <= prior.average <= max(own, family.average)
+    expect rows.any(row => row.summary.average <= prior.average)
+    expect rows.any(row => row.summary.average >= prior.average)
+    expect 0.0 <= prior.vote_deviation <= F64(scale.span())
+    expect prior.evidence > 0.0 and prior.evidence.is_finite()
+  }
+}

@@ -1,6 +1,6 @@
 // What being in a family does to a group's results.
 
-import ratings { five_stars, pass_fail }
+import ratings { Ratings, five_stars, pass_fail }
 import ./shops { Shop, stock_usual, usual_shop }
 
 test "the only group with votes is as it would be alone, and an empty one starts from it" {
@@ -107,4 +107,15 @@ test "a small group whose items plainly differ has its own weight, however alike
   expect alone < 2
     and shop.prior("varied") is some(varied)
     and F64(varied.weight).is_near(F64(alone), 0.05)
+}
+
+type Unordered { name: Text }
+
+test "a family's groups needn't have keys that can be ordered, unless it's ranked" {
+  var shop = Ratings<Unordered, Int>.new(five_stars)
+  (kettles, urns) = (Unordered { name: "kettles" }, Unordered { name: "urns" })
+  shop.add(kettles, 0, 3, count: 100)
+  shop.add(urns, 0, 5)
+  for group in [kettles, urns] { shop.place(group, kettles) }
+  expect shop.ranking(urns)[0].summary.score < 5
 }
