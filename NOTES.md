@@ -50,10 +50,17 @@ None.
   and stays placed when its last is withdrawn. Taking out a group that's in none does nothing.
 - One key may name both a family and an unrelated group. Families don't nest.
 - A family learns its average and how much its groups really differ, and has neither without votes. One
-  huge group doesn't decide its average.
+  huge group doesn't decide its average, and a group counts for at most 30 items in what the family
+  learns about how votes and items scatter.
 - A group's average is pulled far toward its family's where its evidence is thin and the groups are
-  alike, and little where its votes show that it's different. Its weight leans toward what the family
-  shows, in place of 10. Its scores and bounds use that average and weight.
-- A placed group without votes reports its family's average, if there is one.
+  alike, and little where its votes show that it's different. Its scores and bounds use that average.
+  - The family's average counts for at least one vote in it.
+  - Beyond four standard errors from the family's, the share of the gap that's closed is at most 16 over
+    the square of that number, or if it's more, what ten good votes or one bad one could explain.
+- A placed group's weight leans toward what the family shows, in place of 10, and more firmly. If its
+  votes plainly call for another, it jumps to about the weight that it would have alone. In its scatter
+  of votes, the family's counts for ten votes.
+- A placed group without votes reports its family's average, if there is one, and the weight that the
+  family shows.
 - In a family's ranking, ties go to the higher score, then more votes, then the lesser group key, then
   the lesser item key.

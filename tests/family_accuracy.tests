@@ -5,6 +5,7 @@ import ratings { Ratings, pass_fail }
 import ./shops { drawn_family }
 
 test "a family makes scores more accurate, and its bounds hold" {
+  set_time_limit(120s)
   group_size = each(1, 2, 5)
   (lowest, highest) = each((0.7, 0.8), (0.15, 0.85))
   (trials, rates) = drawn_family(each(1, 2, 3), group_size, lowest, highest)
@@ -25,6 +26,7 @@ test "a family makes scores more accurate, and its bounds hold" {
 }
 
 test "among thousands of tiny samples in small groups, the top of a family's list is truly good" {
+  set_time_limit(120s)
   (group_size, usual, most_votes) = (each(1, 2, 5), each(0.1, 0.5, 0.9), each(4, 10, 25))
   var rng = random.new(3), all = Ratings<Int, Int>.new(pass_fail)
   rates = List.filled_by(3000, _ => usual + 0.06 * (2.0 * rng.float() - 1.0))

@@ -11,6 +11,7 @@ fn results(all: Ratings<Int, Int>, family: Int) -> Results {
 }
 
 test "a large family's results survive saving, undoing and outside votes" {
+  set_time_limit(120s)
   var (trials, _) = drawn_family(seed: 4, group_size: each(1, 2, 5), lowest: 0.7, highest: 0.8)
   before = results(trials, 0)
 

@@ -1,0 +1,154 @@
+// Compares what a family and its groups learn with the plain formulas, worked item by item.
+
+import random
+import ratings { Ratings, Scale, five_stars, pass_fail }
+
+// An item's votes, their average, and the sum of their squared distances from it.
+data Sample { votes: F64, average: F64, scatter: F64 }
+
+// The same for some averages that each have their own variance, as a multiple of a vote's.
+data Blend { average: F64, evidence: F64, scatter: F64, log_determinant: F64 }
+
+data FamilyFit { average: F64, variance: F64, evidence: F64, misfit: F64 }
+
+test "a family's two weights are the likeliest, and the rest follows from them" {
+  (alone, placed, groups) = drawn_family(seed: each(0..30))
+  family = placed.family_prior(0) else panic("it has votes")
+  (for_items, for_groups) = (F64(family.item_weight), F64(family.weight))
+  fit = family_fitted(groups, for_items, for_groups)
+  for a in rivals(for_items) {
+    for b in rivals(for_groups) {
+      expect fit.misfit <= family_fitted(groups, a, b).misfit + 0.001
+    }
+  }
+
+  own = List.filled_by(groups.size, group => average_of(alone, group)).sorted()
+  expect F64(family.average).is_near(fit.average.clamp(own[0], own[own.size - 1]), 1e-4)
+  expect (family.vote_deviation.powi(2) / fit.variance).is_near(1.0, 0.001)
+  expect (family.evidence / fit.evidence).is_near(1.0, 0.001)
+}
+
+test "a placed group's weight and average are as NOTES.md describes them" {
+  (alone, placed, groups) = drawn_family(seed: each(0..30))
+  family = placed.family_prior(0) else panic("it has votes")
+  (usual, usual_variance) = (F64(family.average), family.vote_deviation.powi(2))
+  for group, samples in groups {
+    prior = placed.prior(group) else panic("it has votes")
+    repeats = total(samples, sample => sample.votes - 1.0)
+    variance = (repeats * vote_variance(samples) + 10.0 * usual_variance) / (repeats + 10.0)
+    expect prior.vote_deviation.powi(2).is_near(variance, 1e-9)
+
+    (weight, guess) = (F64(prior.weight), F64(family.item_weight))
+    misfit = group_misfit(samples, variance, weight, guess)
+    for rival in rivals(weight) {
+      expect misfit <= group_misfit(samples, variance, rival, guess) + 0.001
+    }
+
+    own = blend_items(samples, weight)
+    gap = usual - own.average
+    errors = gap.abs() / (max(variance, usual_variance) / own.evidence).sqrt()
+    most = max(16.0 / errors.powi(2), (if gap < 0.0 { 10.0 } else { 1.0 }) / own.evidence)
+    share = min(F64(family.weight) / (F64(family.weight) + own.evidence), most)
+    ends = [average_of(alone, group), usual].sorted()
+    expect F64(prior.average).is_near((own.average + share * gap).clamp(ends[0], ends[1]), 1e-4)
+
+    doubt = (1.0 - share) / own.evidence + share * share / family.evidence
+    expect (prior.evidence * doubt).is_near(1.0, 0.001)
+  }
+}
+
+fn average_of(all: Ratings<Int, Int>, group: Int) -> F64 {
+  F64(all.prior(group)?.average else panic("it has votes"))
+}
+
+fn rivals(weight: F64) -> List<F64> {
+  nearby = [weight / 1.02, weight, weight * 1.02].filter(other => other >= 1.0)
+  nearby + List.filled_by(8, power => 10.0.powi(power))
+}
+
+// Restricted maximum likelihood for items within groups, with a weak guess that each weight is 10.
+fn family_fitted(groups: [List<Sample>], for_items: F64, for_groups: F64) -> FamilyFit {
+  blends = groups.map(samples => blend_items(samples, for_items))
+  whole = blend(blends.map(own => (own.average, 1.0 / own.evidence + 1.0 / for_groups)))
+  var scatter = whole.scatter, freedom = F64(groups.size - 1), logs = whole.log_determinant
+  for at, samples in groups {
+    share = min(1.0, 30.0 / F64(samples.size))
+    scatter += share * (counted(samples) * vote_variance(samples) + blends[at].scatter)
+    freedom += share * (counted(samples) + F64(samples.size - 1))
+    logs += share * blends[at].log_determinant
+  }
+
+  variance = scatter / freedom
+  guesses = ((for_items / 10.0).ln().powi(2) + (for_groups / 10.0).ln().powi(2)) / 4.0
+  FamilyFit {
+    average: whole.average,
+    variance,
+    evidence: whole.evidence,
+    misfit: freedom * variance.ln() + logs + guesses,
+  }
+}
+
+fn group_misfit(samples: [Sample], variance: F64, weight: F64, guess: F64) -> F64 {
+  own = blend_items(samples, weight)
+  surprise = min((weight / guess).ln().powi(2), 16.0 + (weight / 10.0).ln().powi(2) / 4.0)
+  freedom = counted(samples) + F64(samples.size - 1)
+  freedom * (counted(samples) * variance + own.scatter).ln() + own.log_determinant + surprise
+}
+
+// The degrees of freedom within items, of which each has at most 30.
+fn counted(samples: [Sample]) -> F64 { total(samples, sample => min(sample.votes - 1.0, 30.0)) }
+
+fn vote_variance(samples: [Sample]) -> F64 {
+  total(samples, sample => min(1.0, 30.0 / (sample.votes - 1.0)) * sample.scatter)
+    / counted(samples)
+}
+
+fn blend_items(samples: [Sample], weight: F64) -> Blend {
+  blend(samples.map(sample => (sample.average, 1.0 / sample.votes + 1.0 / weight)))
+}
+
+fn blend(parts: [(F64, F64)]) -> Blend {
+  evidence = total(parts, ((_, spread)) => 1.0 / spread)
+  average = total(parts, ((own, spread)) => own / spread) / evidence
+  Blend {
+    average,
+    evidence,
+    scatter: total(parts, ((own, spread)) => (own - average).powi(2) / spread),
+    log_determinant: total(parts, ((_, spread)) => spread.ln()) + evidence.ln(),
+  }
+}
+
+fn total<T>(parts: [T], term: fn(T) -> F64) -> F64 {
+  var sum = 0.0
+  for part in parts { sum += term(part) }
+  sum
+}
+
+// The same votes without and with a family, which has up to 40 groups of up to 64 items. One group
+// stands out from the rest, and they differ by less than votes do, so neither weight is below one.
+fn drawn_family(seed: Int) -> (Ratings<Int, Int>, Ratings<Int, Int>, List<List<Sample>>) {
+  scale = [pass_fail, five_stars, Scale { worst: -3, best: 7 }][seed % 3]
+  var rng = random.new(seed), alone = Ratings<Int, Int>.new(scale)
+  (variety, span) = (0.3 * 0.1.powi(rng.below(3)), F64(scale.span()))
+  groups = List.filled_by(rng.between(2, 40), group => {
+    usual = if group == 0 { 0.4 + 0.2 * F64(seed % 2) } else { 0.5 + variety * (rng.float() - 0.5) }
+    List.filled_by(rng.between(1, 1 << rng.below(7)), item => {
+      // Groups in which every vote agrees have no likeliest weight, and other tests cover them.
+      votes = rng.between(1, 1 << rng.below(16)) + if item == 0 { 3 } else { 0 }
+      rate = usual + variety * (rng.float() - 0.5)
+      liked = (F64(votes) * rate).round().to_int() else panic("it's small")
+      alone.add(group, item, scale.best, liked)
+      alone.add(group, item, scale.worst, votes - liked)
+      share = F64(liked) / F64(votes)
+      Sample {
+        votes: F64(votes),
+        average: F64(scale.worst) + share * span,
+        scatter: F64(votes) * share * (1.0 - share) * span * span,
+      }
+    })
+  })
+
+  var placed = copy alone
+  for group in 0..groups.size { placed.place(group, 0) }
+  (alone, placed, groups)
+}
