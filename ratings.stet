@@ -4,10 +4,11 @@
 pub module
 
 import ./core/bound { bound_by_own_votes }
+import ./core/cohorts { Cohort }
 import ./core/divided { has_two_camps }
 import ./core/family as families
 import ./core/group as groups
-import ./core/leaning { newcomer }
+import ./core/leaning { lean, newcomer }
 import ./core/placements { Placements }
 import ./core/prior as priors
 import ./core/ranking as rankings
@@ -233,20 +234,87 @@ pub fn Ratings.placements(self) -> List<Placement<Group>> {
 
 // What has been learned about a family, or none if its groups have no votes.
 pub fn Ratings.family_prior(self, family: Group) -> FamilyPrior? {
-  var voted = @voted_groups_in(family).map(group => @by_group[group].cohorts.in_order())
-  if voted.is_empty() { return none }
+  claim (result is none)
+    == every group: Group { @family_of(group) != family or @votes_in(group) == 0 }
+  claim if result is some(found) { scores.is_on_scale(found.average, @scale) }
+  claim if result is some(found) { found.groups == @voted_groups_in(family).size }
 
-  // The order is fixed so that sums of floats don't depend on the order in which groups came.
-  voted.sort()
-  families.learn_family(voted, @scale)
+  // Its average is never beyond all of those that its groups would have alone.
+  claim if result is some(found) {
+    any group: Group {
+      @family_of(group) == family
+        and @prior_alone(group) is some(own)
+        and own.average <= found.average
+    }
+  }
+
+  claim if result is some(found) {
+    any group: Group {
+      @family_of(group) == family
+        and @prior_alone(group) is some(own)
+        and own.average >= found.average
+    }
+  }
+
+  voted = @cohorts_in(family)
+  if voted.is_empty() { return none }
+  learned = families.learn_family(voted, @scale)
+
+  spec names = @voted_groups_in(family)
+  prove every cohorts in voted {
+    every group in names {
+      if @by_group[group].cohorts.in_order() returns ours
+          and priors.learn(cohorts, @scale) returns own {
+        if identical(ours, cohorts) { @prior_alone(group)?.average == own.average }
+      }
+    }
+  }
+
+  prove any group in names {
+    @prior_alone(group) is some(own) and own.average <= learned.average
+  }
+
+  prove any group in names {
+    @prior_alone(group) is some(own) and own.average >= learned.average
+  }
+
+  learned
 }
 
 // What has been learned about a group, with its family's help if it's in one. A group without votes
 // has what its family expects of a newcomer, or none if there's no family with votes.
 pub fn Ratings.prior(self, group: Group) -> Prior? {
-  family = @learned_by_family_of(group)
-  members = @by_group.get(group) else return newcomer(try family)
-  members.prior_in(family)
+  claim @votes_in(group) == 0 or result is not none
+  claim if result is some(found) { scores.is_on_scale(found.average, @scale) }
+  claim if @family_of(group) is none { identical(result, @prior_alone(group)) }
+  claim if @family_of(group) is some(family) and @votes_in(group) == 0 {
+    result?.average == @family_prior(family)?.average
+  }
+
+  // A placed group's average lies between the one that it would have alone and its family's.
+  claim if @family_of(group) is some(family) and @votes_in(group) > 0 {
+    result is some(found)
+      and @prior_alone(group) is some(own)
+      and @family_prior(family) is some(usual)
+      and min(own.average, usual.average) <= found.average <= max(own.average, usual.average)
+  }
+
+  // Where no other group in its family has votes, it's exactly as it would be alone.
+  claim if @votes_in(group) > 0 and every other: Group {
+    other == group or @family_of(other) != @family_of(group) or @votes_in(other) == 0
+  } {
+    identical(result, @prior_alone(group))
+  }
+
+  family = @family_of(group) else return @prior_alone(group)
+  learned = try @family_prior(family)
+  members = @by_group.get(group) else return newcomer(learned)
+
+  spec names = @voted_groups_in(family)
+  prove names.has(group)
+  prove names.size == 1 or names[0] != names[1] and names.has(names[0]) and names.has(names[1])
+
+  lean(members.cohorts.in_order(), learned, @scale)
 }
 
 // An item's scores as of the latest vote, or none if it has no votes.
@@ -290,7 +358,7 @@ pub fn Ratings.summary(self, group: Group, item: Item) -> Summary? {
   prove @sum_of_ratings(group, item) == tally.sum_of_ratings(@scale.best)
   proof tallies.totals_match_counts(tally)
 
-  summaries.summarize(tally, members.prior_in(@learned_by_family_of(group)))
+  summaries.summarize(tally, try @prior(group))
 }
 
 // Every item of a group that has votes, best first. It learns from the group just once, so it's
@@ -328,7 +396,8 @@ pub fn Ratings.ranking<Group: Key + Copy + Owned, Item: Key + Copy + Owned + Ord
   }
 
   members = @by_group.get(group) else return []
-  rankings.rank(members, members.prior_in(@learned_by_family_of(group)), by)
+  prior = @prior(group) else panic("a group that has votes has a prior")
+  rankings.rank(members, prior, by)
 }
 
 // Every item that has votes in a family's groups, best first. It learns from the family just once,
@@ -338,11 +407,11 @@ pub fn Ratings.family_ranking<Group: Key + Copy + Owned + Ordered, Item: Key + C
   family: Group,
   by: Order = :lower_bound,
 ) -> List<RankedInFamily<Group, Item>> {
-  learned = @family_prior(family)
+  learned = @family_prior(family) else return []
   var rows = List<RankedInFamily<Group, Item>>()
   for group in @voted_groups_in(family) {
     members = @by_group[group]
-    prior = members.prior_in(learned)
+    prior = lean(members.cohorts.in_order(), learned, @scale)
     for item, tally in members.tallies {
       rows.push(RankedInFamily { group, item, summary: summaries.summarize(tally, prior) })
     }
@@ -352,11 +421,31 @@ pub fn Ratings.family_ranking<Group: Key + Copy + Owned + Ordered, Item: Key + C
   rows
 }
 
-fn Ratings.learned_by_family_of(self, group: Group) -> FamilyPrior? {
-  @family_prior(try @placed.families.get(group))
+// What a group would learn in no family.
+fn Ratings.prior_alone(self, group: Group) -> Prior? { @by_group.get(group)?.prior() }
+
+// The cohorts of each of a family's groups that has votes. The order is fixed so that sums of
+// floats don't depend on the order in which the groups came.
+fn Ratings.cohorts_in(self, family: Group) -> List<List<Cohort>> {
+  spec names = @voted_groups_in(family)
+
+  claim result.size == names.size
+  claim every cohorts in result {
+    any group in names {
+      @by_group[group].cohorts.in_order() returns _
+        and identical(@by_group[group].cohorts.in_order(), cohorts)
+    }
+  }
+
+  @voted_groups_in(family).map(group => @by_group[group].cohorts.in_order()).sorted()
 }
 
 fn Ratings.voted_groups_in(self, family: Group) -> List<Group> {
+  claim result.all_distinct(group => group)
+  claim every group: Group {
+    result.has(group) == (@family_of(group) == family and @by_group.has(group))
+  }
+
   @placed.groups_in(family).filter(group => @by_group.has(group))
 }
 

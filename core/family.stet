@@ -44,8 +44,13 @@ pub fn learn_family(groups: [List<Cohort>], scale: Scale) -> FamilyPrior {
   require not groups.is_empty(), groups.all(cohorts => not cohorts.is_empty())
 
   claim result.groups == groups.size and is_on_scale(result.average, scale)
-  claim any cohorts in groups { learn(cohorts, scale).average <= result.average }
-  claim any cohorts in groups { learn(cohorts, scale).average >= result.average }
+  claim any cohorts in groups {
+    learn(cohorts, scale) returns _ and learn(cohorts, scale).average <= result.average
+  }
+
+  claim any cohorts in groups {
+    learn(cohorts, scale) returns _ and learn(cohorts, scale).average >= result.average
+  }
 
   (item_weight, weight) = likeliest_weights(groups)
   pool = pool_with(item_weight, groups)

@@ -1,11 +1,9 @@
 // The items that are compared with each other, and their votes.
 
 import ./cohorts { Cohorts, Sum, same_totals_same_cohorts, term }
-import ./family { FamilyPrior }
-import ./leaning { lean }
 import ./prior { Prior, learn }
 import ./scale { Scale }
-import ./score { average, is_on_scale, rounds_below, step }
+import ./score { average, rounds_below, step }
 import ./tally { Tally, Votes, max_votes, same_counts_same_tally }
 
 // An item is only here while it has votes, so a vote that's withdrawn leaves no trace.
@@ -77,14 +75,6 @@ pub fn Group.prior(self) -> Prior {
   }
 
   prior
-}
-
-// What the group learns with its family's help, or alone if it has none.
-pub fn Group.prior_in(self, family: FamilyPrior?) -> Prior {
-  require @votes > 0, if family is some(learned) { is_on_scale(learned.average, @scale) }
-
-  learned = family else return @prior()
-  lean(@cohorts.in_order(), learned, @scale)
 }
 
 spec fn is_below(tally: Tally, units: Int) -> Bool {
