@@ -100,11 +100,18 @@ pub proof fn tiny_samples_are_pulled_down(ratings: Ratings<Text, Text>, group: T
 }
 
 // Ten votes or fewer, however good, have a lower bound below that of a hundred or more votes whose
-// average is in the top tenth of the scale.
-pub proof fn tiny_samples_lose(ratings: Ratings<Text, Text>, group: Text, a: Text, b: Text) {
+// average is in the top tenth of the scale, whichever groups they're in.
+pub proof fn tiny_samples_lose(
+  ratings: Ratings<Text, Text>,
+  a_group: Text,
+  a: Text,
+  b_group: Text,
+  b: Text,
+) {
   spec top_tenth = tenths_up(ratings.scale, 9)
 
-  claim if ratings.summary(group, a) is some(thin) and ratings.summary(group, b) is some(thick) {
+  claim if ratings.summary(a_group, a) is some(thin)
+      and ratings.summary(b_group, b) is some(thick) {
     if thin.votes <= 10 and thick.votes >= 100 and thick.average.units >= top_tenth {
       thin.lower_bound < thick.lower_bound
     }
@@ -122,7 +129,7 @@ pub proof fn tiny_samples_rank_lower(ratings: Ratings<Text, Text>, group: Text, 
 
   rows = ratings.ranking(group)
   if a < rows.size and b < rows.size {
-    tiny_samples_lose(ratings, group, rows[a].item, rows[b].item)
+    tiny_samples_lose(ratings, group, rows[a].item, group, rows[b].item)
   }
 }
 
@@ -152,4 +159,54 @@ pub proof fn one_review_never_outranks_hundreds(
   prove rows[above].summary.votes == ratings.votes_between(group, loved, 1, 5)
   prove rows[above].summary.average >= 4.6
   tiny_samples_rank_lower(ratings, group, below, above)
+}
+
+// A family's default ranking lists a large sample above a tiny one too.
+pub proof fn tiny_samples_rank_lower_in_family(
+  ratings: Ratings<Text, Text>,
+  family: Text,
+  a: Size,
+  b: Size,
+) {
+  spec top_tenth = tenths_up(ratings.scale, 9)
+
+  claim if ratings.family_ranking(family) returns rows and a < rows.size and b < rows.size {
+    (thin, thick) = (rows[a].summary, rows[b].summary)
+    if thin.votes <= 10 and thick.votes >= 100 and thick.average.units >= top_tenth { b < a }
+  }
+
+  rows = ratings.family_ranking(family)
+  if a < rows.size and b < rows.size {
+    tiny_samples_lose(ratings, rows[a].group, rows[a].item, rows[b].group, rows[b].item)
+  }
+}
+
+// And the spec's example holds in a family, whichever of its groups the two items are in.
+pub proof fn one_review_never_outranks_hundreds_in_family(
+  ratings: Ratings<Text, Text>,
+  family: Text,
+  lucky_group: Text,
+  lucky: Text,
+  loved_group: Text,
+  loved: Text,
+) {
+  require ratings.family_of(lucky_group) == family, ratings.family_of(loved_group) == family
+  require ratings.scale == five_stars, ratings.votes_between(lucky_group, lucky, 1, 5) == 1
+  require ratings.votes_between(loved_group, loved, 1, 5) >= 100
+  require 10 * ratings.sum_of_ratings(loved_group, loved)
+    >= 46 * ratings.votes_between(loved_group, loved, 1, 5)
+
+  claim if ratings.family_ranking(family) returns rows {
+    rows.find_where(row => row.group == loved_group and row.item == loved) is some(above)
+      and rows.find_where(row => row.group == lucky_group and row.item == lucky) is some(below)
+      and above < below
+  }
+
+  rows = ratings.family_ranking(family)
+  above = rows.find_where(row => row.group == loved_group and row.item == loved) else return
+  below = rows.find_where(row => row.group == lucky_group and row.item == lucky) else return
+  prove rows[below].summary.votes == 1
+  prove rows[above].summary.votes == ratings.votes_between(loved_group, loved, 1, 5)
+  prove rows[above].summary.average >= 4.6
+  tiny_samples_rank_lower_in_family(ratings, family, below, above)
 }

@@ -3,7 +3,7 @@
 
 pub module
 
-import ./core/bound { bound_by_own_votes }
+import ./core/bound { bound_by_own_votes, tenths_up }
 import ./core/cohorts { Cohort }
 import ./core/divided { has_two_camps }
 import ./core/family as families
@@ -349,6 +349,17 @@ pub fn Ratings.summary(self, group: Group, item: Item) -> Summary? {
     found.lower_bound <= bound_by_own_votes(@by_group[group].tallies[item])
   }
 
+  // In any group or family, only a large sample gets near the top of the scale.
+  claim if result is some(found) and found.votes <= 10 {
+    found.lower_bound.units < tenths_up(@scale, 8)
+  }
+
+  claim if result is some(found)
+      and found.votes >= 100
+      and found.average.units >= tenths_up(@scale, 9) {
+    found.lower_bound.units >= tenths_up(@scale, 8)
+  }
+
   members = try @by_group.get(group)
   tally = try members.tallies.get(item)
 
@@ -397,6 +408,15 @@ pub fn Ratings.ranking<Group: Key + Copy + Owned, Item: Key + Copy + Owned + Ord
 
   members = @by_group.get(group) else return []
   prior = @prior(group) else panic("a group that has votes has a prior")
+
+  prove if @family_of(group) is none {
+    any _, tally in members.tallies { scores.average(tally) <= prior.average }
+  }
+
+  prove if @family_of(group) is none {
+    any _, tally in members.tallies { scores.average(tally) >= prior.average }
+  }
+
   rankings.rank(members, prior, by)
 }
 
@@ -407,18 +427,80 @@ pub fn Ratings.family_ranking<Group: Key + Copy + Owned + Ordered, Item: Key + C
   family: Group,
   by: Order = :lower_bound,
 ) -> List<RankedInFamily<Group, Item>> {
-  learned = @family_prior(family) else return []
-  var rows = List<RankedInFamily<Group, Item>>()
-  for group in @voted_groups_in(family) {
-    members = @by_group[group]
-    prior = lean(members.cohorts.in_order(), learned, @scale)
-    for item, tally in members.tallies {
-      rows.push(RankedInFamily { group, item, summary: summaries.summarize(tally, prior) })
+  // Each item that has votes in the family is listed once, with its own summary, and nothing else
+  // is.
+  claim result.all_distinct(row => (row.group, row.item))
+  claim every group: Group, item: Item, rating: Int {
+    if @family_of(group) == family and @count(group, item, rating) > 0 {
+      any row in result { row.group == group and row.item == item }
     }
+  }
+
+  claim every row in result {
+    @family_of(row.group) == family and @summary(row.group, row.item) == row.summary
+  }
+
+  claim every later in 0..result.size {
+    every earlier in 0..later {
+      rankings.ranks_above_in_family(result[earlier], result[later], by)
+    }
+  }
+
+  learned = @family_prior(family) else return []
+  names = @voted_groups_in(family)
+  var rows = List<RankedInFamily<Group, Item>>()
+  for at, group in names {
+    invariant rows.all_distinct(row => (row.group, row.item))
+    invariant every done in names[..at] {
+      every item, _ in @by_group[done].tallies {
+        any row in rows { row.group == done and row.item == item }
+      }
+    }
+
+    invariant every row in rows {
+      names[..at].has(row.group) and @summary(row.group, row.item) == row.summary
+    }
+
+    rows.append(@rows_of(group, learned))
+  }
+
+  prove every group: Group, item: Item, rating: Int {
+    if @family_of(group) == family and @count(group, item, rating) > 0 {
+      any row in rows { row.group == group and row.item == item }
+    }
+  } by {
+    prove names.has(group) and @by_group[group].tallies.has(item)
   }
 
   rankings.sort_family(edit rows, by)
   rows
+}
+
+// A group's part of its family's ranking, in no order, given what the family has learned.
+fn Ratings.rows_of(self, group: Group, learned: FamilyPrior) -> List<RankedInFamily<Group, Item>> {
+  proved require @by_group.has(group)
+  proved require @family_of(group) is some(family)
+    and identical(@family_prior(family), some(learned))
+
+  claim result.all_distinct(row => row.item)
+  claim every item, _ in @by_group[group].tallies {
+    any row in result { row.item == item }
+  }
+
+  claim every row in result {
+    row.group == group and @summary(group, row.item) == row.summary
+  }
+
+  members = @by_group[group]
+  prior = lean(members.cohorts.in_order(), learned, @scale)
+
+  prove identical(@prior(group), some(prior))
+
+  members.tallies.map((item, tally) => RankedInFamily {
+    group,
+    item,
+    summary: summaries.summarize(tally, prior),
+  })
 }
 
 // What a group would learn in no family.

@@ -48,6 +48,13 @@ pub fn sort_family<Name: Key + Copy + Owned + Ordered, Item: Key + Copy + Owned 
   edit rows: List<RankedInFamily<Name, Item>>,
   order: Order,
 ) {
+  proved require rows.all_distinct(row => (row.group, row.item))
+
+  claim is_permutation(rows, old rows)
+  claim every later in 0..rows.size {
+    every earlier in 0..later { ranks_above_in_family(rows[earlier], rows[later], order) }
+  }
+
   rows.sort_with((a, b) => {
     (ours, theirs) = (merit(a.summary, order), merit(b.summary, order))
     if ours != theirs { return ours > theirs }
@@ -80,4 +87,17 @@ pub spec fn ranks_above<Item: Key + Copy + Owned + Ordered>(
   if ours.score != theirs.score { return ours.score > theirs.score }
   if ours.votes != theirs.votes { return ours.votes > theirs.votes }
   a.item < b.item
+}
+
+// The same order, where a row's key is its group's and then its item's.
+pub spec fn ranks_above_in_family<Name: Key + Copy + Owned + Ordered, Item: Key + Copy + Owned + Ordered>(
+  a: RankedInFamily<Name, Item>,
+  b: RankedInFamily<Name, Item>,
+  order: Order,
+) -> Bool {
+  ranks_above(
+    Ranked { item: (a.group, a.item), summary: a.summary },
+    Ranked { item: (b.group, b.item), summary: b.summary },
+    order,
+  )
 }
