@@ -3,8 +3,10 @@
 
 pub module
 
+part proofs/families
+
 import ./core/bound { bound_by_own_votes, tenths_up }
-import ./core/cohorts { Cohort }
+import ./core/cohorts { Cohort, groups_can_be_sorted }
 import ./core/divided { has_two_camps }
 import ./core/family as families
 import ./core/group as groups
@@ -511,7 +513,9 @@ fn Ratings.prior_alone(self, group: Group) -> Prior? { @by_group.get(group)?.pri
 fn Ratings.cohorts_in(self, family: Group) -> List<List<Cohort>> {
   spec names = @voted_groups_in(family)
 
-  claim result.size == names.size
+  claim result.size == names.size and result.sorted((a, b) => a < b)
+  claim every group in names { @cohorts_of(group) returns _ }
+  claim is_permutation(result, names.map(group => @cohorts_of(group)))
   claim every cohorts in result {
     any group in names {
       @by_group[group].cohorts.in_order() returns _
@@ -519,7 +523,14 @@ fn Ratings.cohorts_in(self, family: Group) -> List<List<Cohort>> {
     }
   }
 
-  @voted_groups_in(family).map(group => @by_group[group].cohorts.in_order()).sorted()
+  var voted = @voted_groups_in(family).map(group => @cohorts_of(group))
+  proof groups_can_be_sorted(voted)
+  voted.sort_with((a, b) => a < b)
+  voted
+}
+
+fn Ratings.cohorts_of(self, group: Group) -> List<Cohort> {
+  @by_group.get(group)?.cohorts.in_order() else []
 }
 
 fn Ratings.voted_groups_in(self, family: Group) -> List<Group> {

@@ -108,7 +108,7 @@ pub proof fn same_counts_same_prior(a: Group<Text>, b: Group<Text>) {
   require every item: Text, rating: Int { a.count(item, rating) == b.count(item, rating) }
 
   claim every item: Text { identical(a.tallies.get(item), b.tallies.get(item)) }
-  claim a.votes == b.votes
+  claim a.votes == b.votes and identical(a.cohorts.in_order(), b.cohorts.in_order())
   claim if a.votes > 0 and b.votes > 0 and a.prior() returns first and b.prior() returns second {
     identical(first, second)
   }
