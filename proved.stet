@@ -20,10 +20,14 @@ pub fn add_then_withdraw(
   ratings.withdraw(group, item, rating, count)
 }
 
-// A new Ratings accepts all of the saved counts, and then has every count that the old one had.
+// A new Ratings accepts all that was saved, and then has every count and placement that the old one
+// had.
 pub fn save_then_restore(ratings: Ratings<Text, Text>) -> Ratings<Text, Text> {
   claim succeeds
     and every g: Text, i: Text, r: Int { result.count(g, i, r) == ratings.count(g, i, r) }
+  claim if succeeds {
+    result.scale == ratings.scale and every g: Text { result.family_of(g) == ratings.family_of(g) }
+  }
 
   saved = ratings.counts()
   var restored = Ratings<Text, Text>.new(ratings.scale)
@@ -33,7 +37,7 @@ pub fn save_then_restore(ratings: Ratings<Text, Text>) -> Ratings<Text, Text> {
         == if is_listed(saved[..at], g, i, r) { ratings.count(g, i, r) } else { 0 }
     }
 
-    invariant restored.scale == ratings.scale
+    invariant restored.scale == ratings.scale and every g: Text { restored.family_of(g) is none }
     invariant every g: Text { restored.votes_in(g) == votes_listed(saved[..at], g) }
 
     prove votes_listed(saved[..at + 1], row.group) <= votes_listed(saved, row.group)
@@ -41,7 +45,28 @@ pub fn save_then_restore(ratings: Ratings<Text, Text>) -> Ratings<Text, Text> {
     restored.add(row.group, row.item, row.rating, row.count)
   }
 
+  restore_placements(ratings, edit restored)
   restored
+}
+
+// Placing each saved placement, in a Ratings that has none, puts every group in the family that it
+// was in.
+fn restore_placements(ratings: Ratings<Text, Text>, edit restored: Ratings<Text, Text>) {
+  proved require every g: Text { restored.family_of(g) is none }
+
+  claim every g: Text { restored.family_of(g) == ratings.family_of(g) }
+  claim restored.has_votes_of(old restored)
+
+  saved = ratings.placements()
+  for at, row in saved {
+    invariant restored.has_votes_of(old restored)
+    invariant every g: Text {
+      restored.family_of(g)
+        == if saved[..at].any(done => done.group == g) { ratings.family_of(g) } else { none }
+    }
+
+    restored.place(row.group, row.family)
+  }
 }
 
 // Within a group, more votes at the same average never mean a stronger pull.

@@ -88,3 +88,31 @@ proof fn same_family_same_cohorts(a: Ratings<Text, Text>, b: Ratings<Text, Text>
   groups_can_be_sorted(second)
   permutation_sorted(first, second, (x, y) => x < y)
 }
+
+// A placed group's average may be beyond all of its own items', but never all of its family's.
+pub proof fn averages_stay_among_items(ratings: Ratings<Text, Text>, family: Text, group: Text) {
+  require ratings.family_of(group) == family
+
+  claim if ratings.prior(group) is some(prior) {
+    any g, members in ratings.by_group {
+      ratings.family_of(g) == family
+        and any _, tally in members.tallies { scores.average(tally) <= prior.average }
+    }
+  }
+
+  claim if ratings.prior(group) is some(prior) {
+    any g, members in ratings.by_group {
+      ratings.family_of(g) == family
+        and any _, tally in members.tallies { scores.average(tally) >= prior.average }
+    }
+  }
+
+  _ = ratings.prior(group) else return
+  _ = ratings.family_prior(family) else return
+  prove every g, members in ratings.by_group {
+    if ratings.prior_alone(g) is some(own) {
+      any _, tally in members.tallies { scores.average(tally) <= own.average }
+        and any _, tally in members.tallies { scores.average(tally) >= own.average }
+    }
+  }
+}
