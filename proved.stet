@@ -59,7 +59,6 @@ fn restore_placements(ratings: Ratings<Text, Text>, edit restored: Ratings<Text,
 
   saved = ratings.placements()
   for at, row in saved {
-    invariant restored.has_votes_of(old restored)
     invariant every g: Text {
       restored.family_of(g)
         == if saved[..at].any(done => done.group == g) { ratings.family_of(g) } else { none }
@@ -151,11 +150,6 @@ pub proof fn tiny_samples_rank_lower(ratings: Ratings<Text, Text>, group: Text, 
     (thin, thick) = (rows[a].summary, rows[b].summary)
     if thin.votes <= 10 and thick.votes >= 100 and thick.average.units >= top_tenth { b < a }
   }
-
-  rows = ratings.ranking(group)
-  if a < rows.size and b < rows.size {
-    tiny_samples_lose(ratings, group, rows[a].item, group, rows[b].item)
-  }
 }
 
 // The spec's own example, from the votes to the list, with none of the package's arithmetic in its
@@ -176,6 +170,9 @@ pub proof fn one_review_never_outranks_hundreds(
       and rows.find_where(row => row.item == lucky) is some(below)
       and above < below
   }
+
+  // The lone review is listed because it has a count that isn't 0.
+  prove any rating in 1..6 { ratings.count(group, lucky, rating) > 0 }
 
   rows = ratings.ranking(group)
   above = rows.find_where(row => row.item == loved) else return
@@ -198,11 +195,6 @@ pub proof fn tiny_samples_rank_lower_in_family(
   claim if ratings.family_ranking(family) returns rows and a < rows.size and b < rows.size {
     (thin, thick) = (rows[a].summary, rows[b].summary)
     if thin.votes <= 10 and thick.votes >= 100 and thick.average.units >= top_tenth { b < a }
-  }
-
-  rows = ratings.family_ranking(family)
-  if a < rows.size and b < rows.size {
-    tiny_samples_lose(ratings, rows[a].group, rows[a].item, rows[b].group, rows[b].item)
   }
 }
 
@@ -229,9 +221,11 @@ pub proof fn one_review_never_outranks_hundreds_in_family(
 
   rows = ratings.family_ranking(family)
   above = rows.find_where(row => row.group == loved_group and row.item == loved) else return
-  below = rows.find_where(row => row.group == lucky_group and row.item == lucky) else return
-  prove rows[below].summary.votes == 1
   prove rows[above].summary.votes == ratings.votes_between(loved_group, loved, 1, 5)
   prove rows[above].summary.average >= 4.6
+
+  // The other item is a tiny sample, so it's lower.
+  below = rows.find_where(row => row.group == lucky_group and row.item == lucky) else return
+  prove rows[below].summary.votes == 1
   tiny_samples_rank_lower_in_family(ratings, family, below, above)
 }

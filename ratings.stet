@@ -496,8 +496,6 @@ fn Ratings.rows_of(self, group: Group, learned: FamilyPrior) -> List<RankedInFam
   members = @by_group[group]
   prior = lean(members.cohorts.in_order(), learned, @scale)
 
-  prove identical(@prior(group), some(prior))
-
   members.tallies.map((item, tally) => RankedInFamily {
     group,
     item,

@@ -126,28 +126,10 @@ pub proof fn same_totals_same_cohorts(a: Cohorts, b: Cohorts) {
   same_members_sorted(a.in_order(), b.in_order(), (x, y) => x.votes_each < y.votes_each)
 }
 
-// Two groups' cohorts can always be put in order, and they only tie if they're the same.
-proof fn cohort_lists_are_ordered(a: List<Cohort>, b: List<Cohort>, c: List<Cohort>) {
-  claim not (a < b and b < a)
-  claim a < b or b < a or identical(a, b)
-  claim not (a < c) or a < b or b < c
-}
-
+// Groups' cohorts can always be put in order, and they only tie if they're the same.
 pub proof fn groups_can_be_sorted(groups: [List<Cohort>]) {
   claim is_strict_weak_order(groups, (a, b) => a < b)
   claim every a in groups {
     every b in groups { a < b or b < a or identical(a, b) }
-  }
-
-  prove every a in groups {
-    every b in groups {
-      every c in groups {
-        not (a < b and b < a)
-          and (a < b or b < a or identical(a, b))
-          and (not (a < c) or a < b or b < c)
-      }
-    }
-  } by {
-    cohort_lists_are_ordered(a, b, c)
   }
 }

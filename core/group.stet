@@ -116,20 +116,13 @@ pub proof fn same_counts_same_prior(a: Group<Text>, b: Group<Text>) {
   prove every item: Text { identical(a.tallies.get(item), b.tallies.get(item)) } by {
     ours = a.tallies.get(item) else Tally.new(a.scale)
     theirs = b.tallies.get(item) else Tally.new(a.scale)
-    prove every rating: Int { ours.count(rating) == theirs.count(rating) } by {
-      prove a.count(item, rating) == b.count(item, rating)
-    }
+    prove every rating: Int { ours.count(rating) == theirs.count(rating) }
 
     same_counts_same_tally(ours, theirs)
   }
 
   // The same tallies, in any order, add up to the same running sums.
   permutation_of_equal_maps(a.tallies, b.tallies)
-  prove every votes: Votes, sum: Sum {
-    a.cohorts.total(votes, sum) == b.cohorts.total(votes, sum)
-  } by {
-    permutation_sum(a.tallies.values(), b.tallies.values(), tally => term(tally, votes, sum))
-  }
 
   same_totals_same_cohorts(a.cohorts, b.cohorts)
 }

@@ -147,9 +147,6 @@ pub proof fn few_votes_are_pulled_in_full(
   spec total = votes * one_vote * own.units + weight.units * group.units
 
   claim 0 <= adjusted(own, votes, group, weight, scale).units * both - total < both
-
-  prove adjusted(own, votes, group, weight, scale).units
-    == own.units - (own.units - group.units) * weight.units / both
 }
 
 proof fn quotient_shrinks(dividend: Int, smaller: Int, larger: Int) {

@@ -36,6 +36,12 @@ pub proof fn same_family_same_results(
 
   same_family_same_cohorts(a, b, family)
   same_family_same_group(a, b, family, group)
+
+  // A group's prior is worked out from its own cohorts and what its family learned.
+  (ours, theirs) = (a.family_prior(family), b.family_prior(family))
+  prove identical(ours, theirs) and b.family_of(group) == family
+  (first_prior, second_prior) = (a.prior(group), b.prior(group))
+  prove identical(first_prior, second_prior) by { cases a.by_group.has(group) }
 }
 
 proof fn same_family_same_group(
@@ -54,9 +60,7 @@ proof fn same_family_same_group(
 
   ours = a.by_group.get(group) else groups.Group<Text>.new(a.scale)
   theirs = b.by_group.get(group) else groups.Group<Text>.new(a.scale)
-  prove every i: Text, r: Int { ours.count(i, r) == theirs.count(i, r) } by {
-    prove a.count(group, i, r) == b.count(group, i, r)
-  }
+  prove every i: Text, r: Int { ours.count(i, r) == theirs.count(i, r) }
 
   groups.same_counts_same_prior(ours, theirs)
 }
@@ -79,6 +83,7 @@ proof fn same_family_same_cohorts(a: Ratings<Text, Text>, b: Ratings<Text, Text>
     same_family_same_group(a, b, family, group)
   }
 
+  // So the two lists have the same cohorts, and only one order of those is sorted.
   permutation_map(ours, theirs, group => a.cohorts_of(group))
   prove identical(
     theirs.map(group => a.cohorts_of(group)),
