@@ -26,7 +26,7 @@ None.
 - A ranking goes by the lower bound unless the caller asks for the score. By score, a lone review can
   beat hundreds of nearly perfect ones, as rule 1 forces in a group of just those two items.
 - A group's weight is at least one vote. Where the votes can't tell how items differ (one item, one
-  vote each, or all votes alike) it's 10, and a group with little data leans toward that.
+  vote each, or all votes alike) it's 10 outside a family, and a group with little data leans toward that.
 - A group has one weight. If its best sellers are alike and its other items aren't, the weight can jump
   from what suits one kind to what suits the other.
 - A score is never further above the item's average than the scale's span over the whole square root
@@ -59,7 +59,8 @@ None.
     the square of that number, or if it's more, what ten good votes or one bad one could explain.
 - A placed group's weight leans toward what the family shows, in place of 10, and more firmly. If its
   votes plainly call for another, it jumps to about the weight that it would have alone. In its scatter
-  of votes, the family's counts for ten votes.
+  of votes, the family's counts for ten votes. So a small group whose items differ far more than its
+  family's do is pulled too hard until it has the votes to show that.
 - A placed group without votes reports its family's average, if there is one, and the weight that the
   family shows.
 - In a family's ranking, ties go to the higher score, then more votes, then the lesser group key, then

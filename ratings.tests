@@ -194,3 +194,13 @@ test "placing changes no count, and a group stays placed without votes" {
   reviews.withdraw("kettles", "Aria", 5)
   expect reviews.family_of("kettles") == "kitchen"
 }
+
+test "so does its example of a family" {
+  var reviews = Ratings<Text, Text>.new(five_stars)
+  reviews.stock("kettles", "Aria", [0, 0, 0, 30, 270])
+  reviews.add("kettles", "Brio", 5)
+  reviews.add("urns", "Cosy", 1)
+  for group in ["kettles", "urns", "toasters"] { reviews.place(group, "kitchen") }
+  expect reviews.family_ranking("kitchen").map(row => "{row.group}: {row.item}")
+    == ["kettles: Aria", "kettles: Brio", "urns: Cosy"]
+}
