@@ -171,8 +171,9 @@ pub proof fn one_review_never_outranks_hundreds(
       and above < below
   }
 
-  // The lone review is listed because it has a count that isn't 0.
+  // Each is listed because it has a count that isn't 0.
   prove any rating in 1..6 { ratings.count(group, lucky, rating) > 0 }
+  prove any rating in 1..6 { ratings.count(group, loved, rating) > 0 }
 
   rows = ratings.ranking(group)
   above = rows.find_where(row => row.item == loved) else return
