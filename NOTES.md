@@ -1,7 +1,10 @@
 # Notes
 
 ## Open questions
-None.
+- Should mixing ever lift a tiny sample above hundreds of nearly perfect votes? As its ticket words it, it
+  would: after three such kettles, a toaster with one five-star review would pass the fourth. That breaks
+  rule 4, which the ticket doesn't name, so the rule is kept and the run goes on. It's kept at the limits
+  that README.md already promised, which cover up to 10 votes and not just one.
 
 ## Rules that must always hold
 1. An adjusted score lies between the item's own average and its group's. That's never beyond all of
@@ -10,7 +13,7 @@ None.
    one moment. A new vote also teaches the group, so it can leave its own item pulled slightly further.
 3. Withdrawing a vote restores every count exactly.
 4. One five-star review never outranks hundreds of nearly perfect ones in the default ranking of a
-   group or a family, and a lucky tiny sample is pulled down by the group's whole weight.
+   group or a family, mixed or not, and a lucky tiny sample is pulled down by the group's whole weight.
 5. A vote touches only its own count, and a call that's refused changes nothing. Placing a group is
    never refused, changes no count, and adds no limit on votes.
 6. Results depend only on the votes that a group has now, or in a family, on the groups and votes that
@@ -18,6 +21,9 @@ None.
 7. A placed group's average lies between the one that it would have alone and its family's. A family's
    is never beyond all of those that its groups would have alone.
 8. Where only one of a family's groups has votes, that group's results are exactly as they'd be alone.
+9. A family's ranking, mixed or not, lists each item that has votes in the family once, with the same
+   summary as anywhere else.
+10. The items of any one group appear there in the same order as in that group's own ranking.
 
 ## Other rules
 - An item exists only while it has votes. The same item key in two groups is two items.
@@ -63,5 +69,12 @@ None.
   family's do is pulled too hard until it has the votes to show that.
 - A placed group without votes reports its family's average, if there is one, and the weight that the
   family shows.
-- In a family's ranking, ties go to the higher score, then more votes, then the lesser group key, then
-  the lesser item key.
+- Before a family's ranking is mixed, ties go to the higher score, then more votes, then the lesser group
+  key, then the lesser item key.
+- A family's ranking by lower bound is mixed, unless the caller turns that off. One by score never is.
+  When the last three rows are from one group and the next would be too, the first unlisted item from any
+  other group is listed next, if its score is at least the family's average.
+  - For rule 4, an item with 10 votes or fewer also waits until every item with 100 or more that average
+    in the top tenth of the scale is listed.
+  - If that item can't be listed next, the run goes on, and no item further down is tried. The same item
+    is looked at again after each row.
