@@ -11,6 +11,7 @@ import ./core/divided { has_two_camps }
 import ./core/family as families
 import ./core/group as groups
 import ./core/leaning { lean, newcomer }
+import ./core/mixing
 import ./core/placements { Placements }
 import ./core/prior as priors
 import ./core/ranking as rankings
@@ -424,10 +425,15 @@ pub fn Ratings.ranking<Group: Key + Copy + Owned, Item: Key + Copy + Owned + Ord
 
 // Every item that has votes in a family's groups, best first. It learns from the family just once,
 // so it's much faster than a `ranking` of each group.
+//
+// By lower bound, it mixes the groups a little unless `mixed` is false: after three rows of one
+// group, the best item left in any other comes next, if it scores at least the family's average.
+// But 10 votes or fewer never pass 100 or more that average in the top tenth of the scale.
 pub fn Ratings.family_ranking<Group: Key + Copy + Owned + Ordered, Item: Key + Copy + Owned + Ordered>(
   self,
   family: Group,
   by: Order = :lower_bound,
+  mixed: Bool = true,
 ) -> List<RankedInFamily<Group, Item>> {
   // Each item that has votes in the family is listed once, with its own summary, and nothing else
   // is.
@@ -442,9 +448,11 @@ pub fn Ratings.family_ranking<Group: Key + Copy + Owned + Ordered, Item: Key + C
     @family_of(row.group) == family and @summary(row.group, row.item) == row.summary
   }
 
-  claim every later in 0..result.size {
-    every earlier in 0..later {
-      rankings.ranks_above_in_family(result[earlier], result[later], by)
+  claim if by == :score or not mixed {
+    every later in 0..result.size {
+      every earlier in 0..later {
+        rankings.ranks_above_in_family(result[earlier], result[later], by)
+      }
     }
   }
 
@@ -475,7 +483,7 @@ pub fn Ratings.family_ranking<Group: Key + Copy + Owned + Ordered, Item: Key + C
   }
 
   rankings.sort_family(edit rows, by)
-  rows
+  if mixed and by == :lower_bound { mixing.mix(rows, learned.average, @scale) } else { rows }
 }
 
 // A group's part of its family's ranking, in no order, given what the family has learned.

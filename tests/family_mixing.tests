@@ -1,0 +1,125 @@
+import ratings { Ratings, five_stars }
+
+type Shop = Ratings<Text, Text>
+
+const groups = Map.of_pairs([("K", "kettles"), ("T", "toasters"), ("M", "mixers"), ("U", "urns")])
+
+// Gives an item five-star and three-star votes, and puts its group in the family "home".
+fn stock(edit shop: Shop, group: Text, item: Text, fives: Int, threes: Int = 0) {
+  shop.place(group, "home")
+  shop.add(group, item, 5, fives)
+  shop.add(group, item, 3, threes)
+}
+
+// An item such as K78 is a kettle with 100 votes, of which 78 are five-star.
+fn shop_of(items: Str) -> Shop {
+  var shop = Shop.new(five_stars)
+  for item in items.words() {
+    fives = item[1..].to_int() else panic("a number follows the letter")
+    stock(edit shop, groups[item[..1]], item, fives, 100 - fives)
+  }
+
+  shop
+}
+
+fn listed(shop: Shop, by: ratings.Order = :lower_bound, mixed: Bool = true) -> Text {
+  shop.family_ranking("home", by, mixed).map(row => row.item).join(" ")
+}
+
+// An item's score, and its family's average.
+fn standing(shop: Shop, group: Text, item: Text) -> Text {
+  score = shop.summary(group, item)?.score else panic("it has votes")
+  average = shop.family_prior("home")?.average else panic("it has votes")
+  "{F64(score).to_fixed(2)} against {F64(average).to_fixed(2)}"
+}
+
+const kitchen = "K78 K77 K76 K75 K74 T68 T66 U30 U20"
+
+test "a good item of another group breaks a run of three" {
+  shop = shop_of(kitchen)
+  expect standing(shop, "toasters", "T68") == "4.34 against 4.12"
+  expect listed(shop) == "K78 K77 K76 T68 K75 K74 T66 U30 U20"
+  expect shop.family_ranking("home") == shop.family_ranking("home", mixed: true)
+}
+
+test "mixing can be turned off, and a ranking by score is never mixed" {
+  expect listed(shop_of(kitchen), mixed: false) == kitchen
+  expect listed(shop_of(kitchen), by: :score, mixed: each(true, false)) == kitchen
+}
+
+test "a run is broken again after three more" {
+  expect listed(shop_of("{kitchen} K73 K72 K71"))
+    == "K78 K77 K76 T68 K75 K74 K73 T66 K72 K71 U30 U20"
+}
+
+test "a run goes on if the other item scores below the family's average" {
+  var shop = shop_of(kitchen)
+  shop.take_out("toasters")
+  expect standing(shop, "urns", "U30") == "3.55 against 4.01"
+  expect listed(shop) == "K78 K77 K76 K75 K74 U30 U20"
+}
+
+test "only the first other item is tried, and by its score, not its bound" {
+  var shop = shop_of(kitchen)
+  shop.take_out("toasters")
+  stock(edit shop, "mixers", "Fresh", 14, 6)
+  expect standing(shop, "mixers", "Fresh") == "4.36 against 4.13"
+  expect listed(shop) == "K78 K77 K76 Fresh K75 K74 U30 U20"
+
+  stock(edit shop, "whisks", "Solid", 5000, 5000)
+  expect standing(shop, "whisks", "Solid") == "4.00 against 4.09"
+  expect listed(shop) == "K78 K77 K76 K75 K74 Solid Fresh U30 U20"
+  expect shop.family_ranking("home")[5..7].map(row => F64(row.summary.lower_bound).to_fixed(2))
+    == ["3.98", "3.77"]
+}
+
+test "a run needn't start at the top" {
+  expect listed(shop_of("K78 T72 T71 T70 T69 M64 U30 U20")) == "K78 T72 T71 T70 M64 T69 U30 U20"
+}
+
+test "a score that equals the family's average is enough" {
+  var shop = Shop.new(five_stars)
+  for group in ["a", "b"] {
+    shop.place(group, "home")
+    for n in 1..=5 { shop.add(group, "{group}{n}", 4, count: 20) }
+  }
+
+  expect listed(shop) == "a1 a2 a3 b1 a4 a5 b2 b3 b4 b5"
+}
+
+// The dud lowers the family's average, and ranks below even a lone review.
+fn shop_with_a_dud(items: Str) -> Shop {
+  var shop = shop_of(items)
+  shop.place("urns", "home")
+  shop.add("urns", "Dud", 1, count: 100)
+  shop
+}
+
+test "one five-star review breaks a run only after those with hundreds of nearly perfect votes" {
+  var shop = shop_with_a_dud("K78 K77")
+  for n in 1..=5 { stock(edit shop, "kettles", "L{n}", 300 - n, n) }
+  stock(edit shop, "toasters", "Lucky", 1)
+  expect listed(shop, mixed: false) == "L1 L2 L3 L4 L5 K78 K77 Lucky Dud"
+  expect listed(shop) == "L1 L2 L3 L4 L5 Lucky K78 K77 Dud"
+}
+
+test "only ten votes or fewer wait, and only for a hundred or more that average 4.6" {
+  (votes, fives, threes, order) = each(
+    (10, 80, 20, "Fourth New"),
+    (11, 80, 20, "New Fourth"),
+    (10, 80, 19, "New Fourth"),
+    (10, 7999, 2001, "New Fourth"),
+  )
+  var shop = shop_with_a_dud("K99 K98 K97")
+  stock(edit shop, "kettles", "Fourth", fives, threes)
+  stock(edit shop, "toasters", "New", votes)
+  expect listed(shop, mixed: false) == "K99 K98 K97 Fourth New Dud"
+  expect listed(shop) == "K99 K98 K97 {order} Dud"
+}
+
+test "a tiny sample waits for a loved item that's further down the run" {
+  var shop = shop_with_a_dud("K99 K98 K97 K80 K70")
+  stock(edit shop, "kettles", "Solid", 7900, 2100)
+  stock(edit shop, "toasters", "Lucky", 1)
+  expect listed(shop) == "K99 K98 K97 Solid K80 Lucky K70 Dud"
+}
