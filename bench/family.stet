@@ -1,4 +1,5 @@
-// Checks the promised times for a family of 2,000 groups of 50 items, with 1 to 20 votes each.
+// Checks the promised times for a family of 2,000 groups of 50 items, with 1 to 20 votes each, and
+// for two whose rankings have very long runs.
 
 import random
 import ratings { Ratings }
@@ -15,7 +16,35 @@ fn main() -> u8 {
 
   summary = fastest(() => "a score of {shop.summary(0, 0)?.score else panic("it has votes")}")
   ranking = fastest(() => "{shop.family_ranking(0).size.with_commas()} items")
-  if summary < 200ms and ranking < 1s { 0 } else { 1 }
+  if summary < 200ms and ranking < 1s and broken_run() < 1s and unbroken_run() < 1s { 0 } else { 1 }
+}
+
+// Every fourth row comes from far down the list.
+fn broken_run() -> Duration {
+  var shop = Ratings<Text, Text>.new(ratings.five_stars)
+  for group in ["a", "b"] { stock(edit shop, group, items: 50_000, stars: 4) }
+  fastest(() => {
+    top = shop.family_ranking("home")[..7].map(row => row.group).join("")
+    if top != "aaabaaa" { panic("the ranking begins {top}") }
+    "a broken run"
+  })
+}
+
+// The only other group is far down the list, and never good enough.
+fn unbroken_run() -> Duration {
+  var shop = Ratings<Text, Text>.new(ratings.five_stars)
+  stock(edit shop, "a", items: 100_000, stars: 4)
+  stock(edit shop, "b", items: 1000, stars: 2)
+  fastest(() => {
+    rows = shop.family_ranking("home")
+    if rows[100_000..].count(row => row.group == "b") != 1000 { panic("b's items aren't last") }
+    "an unbroken run"
+  })
+}
+
+fn stock(edit shop: Ratings<Text, Text>, group: Text, items: Int, stars: Int) {
+  shop.place(group, "home")
+  for item in 0..items { shop.add(group, "{group}{item}", stars, count: 20) }
 }
 
 // The best of several tries, since the machine may be busy with other work.
