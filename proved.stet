@@ -1,8 +1,10 @@
 // The rules that span several calls. This file is only here for its proofs.
 
 import ./core/bound { tenths_up }
+import ./core/mixing { mixed_in_turn }
+import ./core/ranking { ranks_above_in_family }
 import ./core/score { few_votes_are_pulled_in_full, more_votes_pull_less, pull_is_limited }
-import ./ratings { Ratings, five_stars, is_listed, votes_listed }
+import ./ratings { Order, Ratings, five_stars, is_listed, votes_listed }
 
 // A vote that was accepted can always be withdrawn, which restores every count.
 pub fn add_then_withdraw(
@@ -229,4 +231,61 @@ pub proof fn one_review_never_outranks_hundreds_in_family(
   below = rows.find_where(row => row.group == lucky_group and row.item == lucky) else return
   prove rows[below].summary.votes == 1
   tiny_samples_rank_lower_in_family(ratings, family, below, above)
+}
+
+// A family's default ranking is just what the rule for mixing makes of the one that isn't mixed.
+pub proof fn default_ranking_is_mixed(ratings: Ratings<Text, Text>, family: Text) {
+  claim if ratings.family_ranking(family) returns rows
+      and ratings.family_ranking(family, mixed: false) returns unmixed
+      and ratings.family_prior(family) is some(usual) {
+    identical(rows, mixed_in_turn([], unmixed, usual.average, ratings.scale))
+  }
+}
+
+// Two items of a group are in the same order in its family's ranking as in its own.
+pub proof fn groups_keep_their_order(
+  ratings: Ratings<Text, Text>,
+  family: Text,
+  group: Text,
+  by: Order,
+  mixed: Bool,
+  a: Size,
+  b: Size,
+) {
+  claim if ratings.family_ranking(family, by, mixed) returns rows
+      and ratings.ranking(group, by) returns own
+      and a < b < rows.size
+      and rows[a].group == group
+      and rows[b].group == group {
+    own.find_where(row => row.item == rows[a].item) is some(above)
+      and own.find_where(row => row.item == rows[b].item) is some(below)
+      and above < below
+  }
+
+  (rows, own) = (ratings.family_ranking(family, by, mixed), ratings.ranking(group, by))
+  if not (a < b < rows.size and rows[a].group == group and rows[b].group == group) { return }
+  summarized_items_are_ranked(ratings, group, rows[a].item, by)
+  summarized_items_are_ranked(ratings, group, rows[b].item, by)
+  prove ratings.family_prior(family) is not none
+  prove ranks_above_in_family(rows[a], rows[b], by)
+  above = own.find_where(row => row.item == rows[a].item) else return
+  below = own.find_where(row => row.item == rows[b].item) else return
+  prove own[above].summary == rows[a].summary
+  prove own[below].summary == rows[b].summary
+}
+
+proof fn summarized_items_are_ranked(
+  ratings: Ratings<Text, Text>,
+  group: Text,
+  item: Text,
+  by: Order,
+) {
+  claim if ratings.summary(group, item) is some(found) and ratings.ranking(group, by) returns rows {
+    rows.find_where(row => row.item == item) is some(at) and rows[at].summary == found
+  }
+
+  _ = ratings.summary(group, item) else return
+  prove any rating in Int(ratings.scale.worst)..ratings.scale.best + 1 {
+    ratings.count(group, item, rating) > 0
+  }
 }

@@ -456,7 +456,59 @@ pub fn Ratings.family_ranking<Group: Key + Copy + Owned + Ordered, Item: Key + C
     }
   }
 
+  // Mixing lifts a row only past other groups' rows, and only if it scores the family's average or
+  // more. It never lifts a tiny sample past a large and nearly perfect one.
+  claim if by == :lower_bound and @family_prior(family) is some(usual) {
+    every later in 0..result.size {
+      every earlier in 0..later {
+        mixing.may_precede(result[earlier], result[later], usual.average, @scale)
+      }
+    }
+  }
+
+  claim if @family_prior(family) is some(usual)
+      and @sorted_rows(family, usual, by) returns unmixed {
+    identical(
+      result,
+      if mixed and by == :lower_bound {
+        mixing.mixed_in_turn([], unmixed, usual.average, @scale)
+      } else {
+        unmixed
+      },
+    )
+  }
+
   learned = @family_prior(family) else return []
+  rows = @sorted_rows(family, learned, by)
+  if mixed and by == :lower_bound { mixing.mix(rows, learned.average, @scale) } else { rows }
+}
+
+// A family's ranking before it's mixed, given what the family has learned.
+fn Ratings.sorted_rows<Group: Key + Copy + Owned + Ordered, Item: Key + Copy + Owned + Ordered>(
+  self,
+  family: Group,
+  learned: FamilyPrior,
+  by: Order,
+) -> List<RankedInFamily<Group, Item>> {
+  proved require identical(@family_prior(family), some(learned))
+
+  claim result.all_distinct(row => (row.group, row.item))
+  claim every group: Group, item: Item, rating: Int {
+    if @family_of(group) == family and @count(group, item, rating) > 0 {
+      any row in result { row.group == group and row.item == item }
+    }
+  }
+
+  claim every row in result {
+    @family_of(row.group) == family and @summary(row.group, row.item) == row.summary
+  }
+
+  claim every later in 0..result.size {
+    every earlier in 0..later {
+      rankings.ranks_above_in_family(result[earlier], result[later], by)
+    }
+  }
+
   names = @voted_groups_in(family)
   var rows = List<RankedInFamily<Group, Item>>()
   for at, group in names {
@@ -483,7 +535,7 @@ pub fn Ratings.family_ranking<Group: Key + Copy + Owned + Ordered, Item: Key + C
   }
 
   rankings.sort_family(edit rows, by)
-  if mixed and by == :lower_bound { mixing.mix(rows, learned.average, @scale) } else { rows }
+  rows
 }
 
 // A group's part of its family's ranking, in no order, given what the family has learned.

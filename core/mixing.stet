@@ -1,6 +1,9 @@
 // Breaks up long runs of one group in a family's ranking.
 
-import ./ranking { RankedInFamily }
+part mixing_proofs
+
+import ./bound { tenths_up }
+import ./ranking { RankedInFamily, ranks_above_in_family }
 import ./scale { Scale }
 import ./score { Score, lucky_votes, step }
 import ./summary { Summary }
@@ -10,23 +13,55 @@ const long_run = 3
 
 // Lists the rows in their order, except that after a long run, the first row of any other group
 // goes next if it's good enough. It takes one pass, however far a row moves.
-pub fn mix<Name: Key + Copy + Owned, Item: Copy + Owned>(
+pub fn mix<Name: Key + Copy + Owned + Ordered, Item: Key + Copy + Owned + Ordered>(
   take rows: List<RankedInFamily<Name, Item>>,
   family_average: Score,
   scale: Scale,
 ) -> List<RankedInFamily<Name, Item>> {
+  proved require is_by_lower_bound(rows)
+
+  claim identical(result, mixed_in_turn([], rows, family_average, scale))
+  claim is_permutation(result, rows)
+  claim every later in 0..result.size {
+    every earlier in 0..later {
+      may_precede(result[earlier], result[later], family_average, scale)
+    }
+  }
+
+  proof turns_are_fair([], rows, family_average, scale)
+
   var listed = List<RankedInFamily<Name, Item>>()
   listed.reserve(rows.size)
 
   // The rows above `row` that aren't listed yet, which are all of one group.
   var waiting = Deque<RankedInFamily<Name, Item>>(), loved_waiting = 0
-  for row in take rows {
+  spec all = rows
+  spec goal = mixed_in_turn([], all, family_average, scale)
+  for at, row in take rows {
+    invariant every other in waiting.into_list() { other.group == waiting[0].group }
+    invariant loved_waiting
+      == waiting.into_list().count(other => is_nearly_perfect(other.summary, scale))
+    invariant identical(
+      mixed_in_turn(listed, waiting.into_list() + all[at..], family_average, scale),
+      goal,
+    )
+
     while waiting.first() is some(next) and next.group != row.group {
+      invariant every other in waiting.into_list() { other.group == waiting[0].group }
+      invariant loved_waiting
+        == waiting.into_list().count(other => is_nearly_perfect(other.summary, scale))
+      invariant identical(
+        mixed_in_turn(listed, waiting.into_list() + all[at..], family_average, scale),
+        goal,
+      )
+
+      proof one_turn(listed, waiting.into_list(), all[at..], family_average, scale)
+
       // A tiny sample's score can easily reach the family's average, so that test alone would let
       // one five-star review outrank hundreds of nearly perfect ones.
-      may_pass = row.summary.score >= family_average
+      is_good_enough = row.summary.score >= family_average
         and (row.summary.votes > lucky_votes or loved_waiting == 0)
-      if may_pass and ends_in_long_run(listed, next.group) { break }
+      if is_good_enough and ends_in_long_run(listed, next.group) { break }
 
       if is_loved(next.summary, scale) { loved_waiting -= 1 }
       listed.push(waiting.pop_front() else panic("it has a first row"))
@@ -40,6 +75,7 @@ pub fn mix<Name: Key + Copy + Owned, Item: Copy + Owned>(
     }
   }
 
+  proof last_run_goes_on(listed, waiting.into_list(), family_average, scale)
   listed.append(waiting.into_list())
   listed
 }
@@ -54,4 +90,78 @@ fn ends_in_long_run<Name: Key + Copy + Owned, Item: Copy + Owned>(
 // Whether the item has 100 votes or more, which average in the top tenth of the scale.
 fn is_loved(summary: Summary, scale: Scale) -> Bool {
   summary.votes >= 100 and summary.average.units >= scale.best * step - scale.span() * (step / 10)
+}
+
+// The rule that users are promised, one row at a time. It shares nothing with `mix`, so that it can
+// check it.
+pub spec fn mixed_in_turn<Name: Key + Copy + Owned, Item: Key + Copy + Owned>(
+  listed: [RankedInFamily<Name, Item>],
+  left: [RankedInFamily<Name, Item>],
+  family_average: Score,
+  scale: Scale,
+) -> [RankedInFamily<Name, Item>] {
+  decreases left.size
+
+  if left.size == 0 { return listed }
+  at = next_place(listed, left, family_average, scale)
+  mixed_in_turn(listed + [left[at]], left.without(at), family_average, scale)
+}
+
+// Which of the rows that are left is listed next.
+spec fn next_place<Name: Key + Copy + Owned, Item: Key + Copy + Owned>(
+  listed: [RankedInFamily<Name, Item>],
+  left: [RankedInFamily<Name, Item>],
+  family_average: Score,
+  scale: Scale,
+) -> Int {
+  require left.size > 0
+
+  claim 0 <= result < left.size
+  claim every passed in 0..result { may_pass(left[result], left[passed], family_average, scale) }
+
+  group = left[0].group
+  if listed.size < 3 or any row in listed[listed.size - 3..] { row.group != group } { return 0 }
+  other = left.find_where(row => row.group != group) else return 0
+  if every passed in 0..other { may_pass(left[other], left[passed], family_average, scale) } {
+    other
+  } else {
+    0
+  }
+}
+
+// Whether a mixed ranking may have the two rows in this order.
+pub spec fn may_precede<Name: Key + Copy + Owned + Ordered, Item: Key + Copy + Owned + Ordered>(
+  earlier: RankedInFamily<Name, Item>,
+  later: RankedInFamily<Name, Item>,
+  family_average: Score,
+  scale: Scale,
+) -> Bool {
+  ranks_above_in_family(earlier, later, :lower_bound)
+    or may_pass(earlier, later, family_average, scale)
+}
+
+// Whether mixing may ever list a row before one that ranks above it.
+spec fn may_pass<Name: Key + Copy + Owned, Item: Key + Copy + Owned>(
+  row: RankedInFamily<Name, Item>,
+  passed: RankedInFamily<Name, Item>,
+  family_average: Score,
+  scale: Scale,
+) -> Bool {
+  row.group != passed.group
+    and row.summary.score >= family_average
+    and not (row.summary.votes <= 10 and is_nearly_perfect(passed.summary, scale))
+}
+
+spec fn is_nearly_perfect(summary: Summary, scale: Scale) -> Bool {
+  summary.votes >= 100 and summary.average.units >= tenths_up(scale, 9)
+}
+
+pub spec fn is_by_lower_bound<Name: Key + Copy + Owned + Ordered, Item: Key + Copy + Owned + Ordered>(
+  rows: [RankedInFamily<Name, Item>],
+) -> Bool {
+  every later in 0..rows.size {
+    every earlier in 0..later {
+      ranks_above_in_family(rows[earlier], rows[later], :lower_bound)
+    }
+  }
 }
