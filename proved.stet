@@ -222,15 +222,28 @@ pub proof fn one_review_never_outranks_hundreds_in_family(
       and above < below
   }
 
+  // Each is listed because it has a count that isn't 0.
+  prove any rating in 1..6 { ratings.count(lucky_group, lucky, rating) > 0 }
+  prove any rating in 1..6 { ratings.count(loved_group, loved, rating) > 0 }
+
   rows = ratings.family_ranking(family)
   above = rows.find_where(row => row.group == loved_group and row.item == loved) else return
   prove rows[above].summary.votes == ratings.votes_between(loved_group, loved, 1, 5)
-  prove rows[above].summary.average >= 4.6
+  prove rows[above].summary.average >= 4.6 by {
+    high_average_survives_rounding(ratings, loved_group, loved)
+  }
 
   // The other item is a tiny sample, so it's lower.
   below = rows.find_where(row => row.group == lucky_group and row.item == lucky) else return
   prove rows[below].summary.votes == 1
   tiny_samples_rank_lower_in_family(ratings, family, below, above)
+}
+
+proof fn high_average_survives_rounding(ratings: Ratings<Text, Text>, group: Text, item: Text) {
+  require ratings.scale == five_stars
+  require 10 * ratings.sum_of_ratings(group, item) >= 46 * ratings.votes_between(group, item, 1, 5)
+
+  claim if ratings.summary(group, item) is some(found) { found.average >= 4.6 }
 }
 
 // A family's default ranking is just what the rule for mixing makes of the one that isn't mixed.

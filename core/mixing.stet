@@ -33,21 +33,19 @@ pub fn mix<Name: Key + Copy + Owned + Ordered, Item: Key + Copy + Owned + Ordere
   var listed = List<RankedInFamily<Name, Item>>()
   listed.reserve(rows.size)
 
-  // The rows above `row` that aren't listed yet, which are all of one group.
+  // The rows above `row` that aren't listed yet, which are all of one group, and how many of them
+  // are loved.
   var waiting = Deque<RankedInFamily<Name, Item>>(), loved_waiting = 0
   spec all = rows
   spec goal = mixed_in_turn([], all, family_average, scale)
   for at, row in take rows {
     invariant every other in waiting.into_list() { other.group == waiting[0].group }
-    invariant loved_waiting
-      == waiting.into_list().count(other => is_nearly_perfect(other.summary, scale))
     invariant identical(
       mixed_in_turn(listed, waiting.into_list() + all[at..], family_average, scale),
       goal,
     )
 
     while waiting.first() is some(next) and next.group != row.group {
-      invariant every other in waiting.into_list() { other.group == waiting[0].group }
       invariant loved_waiting
         == waiting.into_list().count(other => is_nearly_perfect(other.summary, scale))
       invariant identical(

@@ -25,12 +25,6 @@ proof fn one_turn<Name: Key + Copy + Owned, Item: Key + Copy + Owned>(
       mixed_in_turn(listed + [run[0]], run[1..] + rest, family_average, scale)
     },
   )
-
-  left = run + rest
-  prove left.find_where(row => row.group != left[0].group) == run.size
-  prove next_place(listed, left, family_average, scale) == if breaks { run.size } else { 0 }
-  prove identical(left.without(0), run[1..] + rest)
-  prove identical(left.without(run.size), run + rest[1..])
 }
 
 proof fn last_run_goes_on<Name: Key + Copy + Owned, Item: Key + Copy + Owned>(
@@ -45,7 +39,6 @@ proof fn last_run_goes_on<Name: Key + Copy + Owned, Item: Key + Copy + Owned>(
   claim identical(mixed_in_turn(listed, run, family_average, scale), listed + run)
 
   if run.size == 0 { return }
-  prove next_place(listed, run, family_average, scale) == 0
   last_run_goes_on(listed + [run[0]], run.without(0), family_average, scale)
 }
 
@@ -80,7 +73,6 @@ proof fn turns_are_fair<Name: Key + Copy + Owned + Ordered, Item: Key + Copy + O
 
   if left.size == 0 { return }
   at = next_place(listed, left, family_average, scale)
-  prove every later in left.without(at) { may_precede(left[at], later, family_average, scale) }
   prove is_permutation(listed + [left[at]] + left.without(at), listed + left)
   turns_are_fair(listed + [left[at]], left.without(at), family_average, scale)
 }
