@@ -4,6 +4,7 @@
 // family's. So there are two weights, one for items and one for groups. They're fitted together,
 // since in groups of one item only their joint effect can be seen.
 
+import ./batch { Batch, batches_of }
 import ./cohorts { Cohort }
 import ./prior {
   Fit, default_weight, fit_with, is_unanimous, learn, noise_in, precision, score_at, surprise,
@@ -52,8 +53,14 @@ pub fn learn_family(groups: [List<Cohort>], scale: Scale) -> FamilyPrior {
     learn(cohorts, scale) returns _ and learn(cohorts, scale).average >= result.average
   }
 
-  (item_weight, weight) = likeliest_weights(groups)
-  pool = pool_with(item_weight, groups)
+  batched = groups.map(cohorts => batches_of(cohorts))
+  (item_weight, weight) = if all_votes_agree(groups) {
+    (default_weight, default_weight)
+  } else {
+    likeliest_weights(batched)
+  }
+
+  pool = pool_with(item_weight, batched)
   fit = pool.fit_with(weight)
   FamilyPrior {
     average: among_groups(score_at(fit.average, scale), groups, scale),
@@ -82,13 +89,13 @@ fn among_groups(average: Score, groups: [List<Cohort>], scale: Scale) -> Score {
 }
 
 // The weights for items and for groups. Each try at the first is judged with its own best second.
-fn likeliest_weights(groups: [List<Cohort>]) -> (F64, F64) {
-  if groups.all(cohorts => is_unanimous(cohorts) and level_of(cohorts) == level_of(groups[0])) {
-    return (default_weight, default_weight)
-  }
-
+fn likeliest_weights(groups: [List<Batch>]) -> (F64, F64) {
   for_items = likeliest(weight => pool_with(weight, groups).likeliest().misfit + surprise(weight))
   (for_items.weight, pool_with(for_items.weight, groups).likeliest().weight)
+}
+
+fn all_votes_agree(groups: [List<Cohort>]) -> Bool {
+  groups.all(cohorts => is_unanimous(cohorts) and level_of(cohorts) == level_of(groups[0]))
 }
 
 // The rating that a unanimous group's votes give, in steps above the worst.
@@ -101,7 +108,7 @@ type Pool { members: List<Member>, scatter: F64, degrees_of_freedom: F64, doubt:
 // A group's average, in steps above the worst rating, and how many votes that's worth.
 type Member { average: F64, evidence: F64 }
 
-fn pool_with(item_weight: F64, groups: [List<Cohort>]) -> Pool {
+fn pool_with(item_weight: F64, groups: [List<Batch>]) -> Pool {
   var pool = Pool {
     members: [],
     scatter: 0.0,
@@ -109,15 +116,15 @@ fn pool_with(item_weight: F64, groups: [List<Cohort>]) -> Pool {
     doubt: 0.0,
   }
 
-  for cohorts in groups {
-    noise = noise_in(cohorts)
-    fit = fit_with(item_weight, cohorts, noise)
+  for batches in groups {
+    noise = noise_in(batches)
+    fit = fit_with(item_weight, batches, noise)
     var doubt = fit.evidence.ln()
-    for cohort in cohorts {
-      doubt -= F64(cohort.items) * precision(cohort, item_weight).ln()
+    for batch in batches {
+      doubt -= F64(batch.items) * precision(batch, item_weight).ln()
     }
 
-    share = min(1.0, F64(max_items_per_group) / F64(cohorts.sum(cohort => cohort.items)))
+    share = min(1.0, F64(max_items_per_group) / F64(batches.sum(batch => batch.items)))
     pool.members.push(Member { average: fit.average, evidence: fit.evidence })
     pool.scatter += share * noise.degrees_of_freedom * fit.variance
     pool.degrees_of_freedom += share * noise.degrees_of_freedom

@@ -1,5 +1,6 @@
 // What a group learns when it has a family to lean on, as well as its own votes.
 
+import ./batch { Batch, batches_of }
 import ./cohorts { Cohort }
 import ./family { FamilyPrior }
 import ./prior {
@@ -30,14 +31,15 @@ pub fn lean(cohorts: [Cohort], family: FamilyPrior, scale: Scale) -> Prior {
   alone = learn(cohorts, scale)
   if family.groups == 1 { return alone }
 
-  (noise, variance) = steadied_noise(cohorts, family)
+  batches = batches_of(cohorts)
+  (noise, variance) = steadied_noise(batches, family)
   weight = if is_unanimous(cohorts) {
     F64(family.item_weight)
   } else {
-    likeliest_weight(cohorts, noise, tried => surprise_in(family, tried))
+    likeliest_weight(batches, noise, tried => surprise_in(family, tried))
   }
 
-  fit = fit_with(weight, cohorts, noise)
+  fit = fit_with(weight, batches, noise)
   gap = F64(family.average) - F64(scale.worst) - fit.average
   share = family_share(gap, fit.evidence, variance, family)
 
@@ -52,13 +54,13 @@ pub fn lean(cohorts: [Cohort], family: FamilyPrior, scale: Scale) -> Prior {
 }
 
 // The group's noise and the variance of its votes, with the family's mixed in.
-fn steadied_noise(cohorts: [Cohort], family: FamilyPrior) -> (Noise, F64) {
-  own = noise_in(cohorts)
-  items = cohorts.sum(cohort => cohort.items)
+fn steadied_noise(batches: [Batch], family: FamilyPrior) -> (Noise, F64) {
+  own = noise_in(batches)
+  items = batches.sum(batch => batch.items)
   borrowed = borrowed_votes * family.vote_deviation.powi(2)
 
   // An item's first vote can't show any scatter.
-  repeats = F64(cohorts.sum(cohort => cohort.votes()) - items)
+  repeats = F64(batches.sum(batch => batch.votes()) - items)
   counted = own.degrees_of_freedom - F64(items - 1)
   scatter = if repeats == 0.0 { 0.0 } else { own.scatter_within / counted * repeats }
   variance = (scatter + borrowed) / (repeats + borrowed_votes)

@@ -5,6 +5,7 @@
 // the weight, which is fitted by restricted maximum likelihood (REML). The usual closed formulas
 // are cheaper, but one best seller or a long tail of single votes throws them off.
 
+import ./batch { Batch, batches_of }
 import ./cohorts { Cohort }
 import ./scale { Scale }
 import ./score { Score, Weight, is_on_scale, max_weight, mean, one_vote, step }
@@ -45,14 +46,15 @@ pub fn learn(cohorts: [Cohort], scale: Scale) -> Prior {
   claim any cohort in cohorts { cohort.is_below(above_worst + 1) }
   claim any cohort in cohorts { cohort.reaches(above_worst) }
 
-  noise = noise_in(cohorts)
+  batches = batches_of(cohorts)
+  noise = noise_in(batches)
   weight = if is_unanimous(cohorts) {
     default_weight
   } else {
-    likeliest_weight(cohorts, noise, surprise)
+    likeliest_weight(batches, noise, surprise)
   }
 
-  fit = fit_with(weight, cohorts, noise)
+  fit = fit_with(weight, batches, noise)
 
   // Both are in range already, but for the rounding of floats. That could otherwise put the average
   // of a group whose items all agree beyond every one of them.
@@ -78,8 +80,8 @@ pub fn weight_of(votes: F64) -> Weight {
   Weight.units((votes * F64(one_vote)).round().to_int_clamped(one_vote, max_weight * one_vote))
 }
 
-pub fn likeliest_weight(cohorts: [Cohort], noise: Noise, surprise_at: fn(F64) -> F64) -> F64 {
-  likeliest(weight => misfit(weight, cohorts, noise) + surprise_at(weight)).weight
+pub fn likeliest_weight(batches: [Batch], noise: Noise, surprise_at: fn(F64) -> F64) -> F64 {
+  likeliest(weight => misfit(weight, batches, noise) + surprise_at(weight)).weight
 }
 
 // A weight's misfit before any votes are seen.
@@ -99,14 +101,14 @@ pub fn is_unanimous(cohorts: [Cohort]) -> Bool {
 // The part of a fit that doesn't depend on the weight.
 pub data Noise { scatter_within: F64, degrees_of_freedom: F64 }
 
-pub fn noise_in(cohorts: [Cohort]) -> Noise {
+pub fn noise_in(batches: [Batch]) -> Noise {
   var scatter_within = 0.0
-  var degrees_of_freedom = cohorts.sum(cohort => cohort.items) - 1
-  for cohort in cohorts {
-    if cohort.votes_each == 1 { continue }
-    counted = min(cohort.votes_each - 1, max_freedom_per_item)
-    scatter_within += cohort.scatter_within() * F64(counted) / F64(cohort.votes_each - 1)
-    degrees_of_freedom += cohort.items * counted
+  var degrees_of_freedom = batches.sum(batch => batch.items) - 1
+  for batch in batches {
+    if batch.votes_each == 1 { continue }
+    counted = min(batch.votes_each - 1, max_freedom_per_item)
+    scatter_within += batch.scatter_within * F64(counted) / F64(batch.votes_each - 1)
+    degrees_of_freedom += batch.items * counted
   }
 
   Noise { scatter_within, degrees_of_freedom: F64(degrees_of_freedom) }
@@ -116,20 +118,18 @@ pub fn noise_in(cohorts: [Cohort]) -> Noise {
 // estimated if the weight were known.
 pub data Fit { average: F64, variance: F64, evidence: F64 }
 
-pub fn fit_with(weight: F64, cohorts: [Cohort], noise: Noise) -> Fit {
+pub fn fit_with(weight: F64, batches: [Batch], noise: Noise) -> Fit {
   var evidence = 0.0, weighted_sum = 0.0
-  for cohort in cohorts {
-    share = F64(cohort.items) * precision(cohort, weight)
+  for batch in batches {
+    share = F64(batch.items) * precision(batch, weight)
     evidence += share
-    weighted_sum += share * cohort.average()
+    weighted_sum += share * batch.average
   }
 
   average = weighted_sum / evidence
   var scatter = noise.scatter_within
-  for cohort in cohorts {
-    offset = cohort.average() - average
-    between = cohort.scatter_between() + F64(cohort.items) * offset * offset
-    scatter += precision(cohort, weight) * between
+  for batch in batches {
+    scatter += precision(batch, weight) * batch.scatter_around(average)
   }
 
   // A group of one vote has no degrees of freedom, and no scatter either.
@@ -138,15 +138,15 @@ pub fn fit_with(weight: F64, cohorts: [Cohort], noise: Noise) -> Fit {
 }
 
 // The variance of a vote, divided by that of an item's average around the group's.
-pub fn precision(cohort: Cohort, weight: F64) -> F64 {
-  votes = F64(cohort.votes_each)
+pub fn precision(batch: Batch, weight: F64) -> F64 {
+  votes = F64(batch.votes_each)
   votes * weight / (votes + weight)
 }
 
 // Minus twice the log of how likely this weight is, give or take a constant.
-fn misfit(weight: F64, cohorts: [Cohort], noise: Noise) -> F64 {
-  fit = fit_with(weight, cohorts, noise)
+fn misfit(weight: F64, batches: [Batch], noise: Noise) -> F64 {
+  fit = fit_with(weight, batches, noise)
   var total = noise.degrees_of_freedom * fit.variance.ln() + fit.evidence.ln()
-  for cohort in cohorts { total -= F64(cohort.items) * precision(cohort, weight).ln() }
+  for batch in batches { total -= F64(batch.items) * precision(batch, weight).ln() }
   total
 }

@@ -1,0 +1,29 @@
+// A cohort as learning reads it. A search reads each one many times, so it's put in floats once.
+
+import ./cohorts { Cohort }
+
+// The items that have the same number of votes. The last three fields are as in a Cohort.
+pub data Batch {
+  votes_each: Int,
+  items: Int,
+  average: F64,
+  scatter_within: F64,
+  scatter_between: F64,
+}
+
+pub fn batches_of(cohorts: [Cohort]) -> List<Batch> {
+  cohorts.map(cohort => Batch {
+    votes_each: cohort.votes_each,
+    items: cohort.items,
+    average: cohort.average(),
+    scatter_within: cohort.scatter_within(),
+    scatter_between: cohort.scatter_between(),
+  })
+}
+
+pub fn Batch.votes(self) -> Int { @items * @votes_each }
+
+// The sum of the squared distances from each item's average to `level`.
+pub fn Batch.scatter_around(self, level: F64) -> F64 {
+  @scatter_between + F64(@items) * (@average - level).powi(2)
+}
