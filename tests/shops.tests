@@ -31,6 +31,41 @@ pub fn usual_shop(groups: Int) -> Shop {
   shop
 }
 
+// Gives an item this many votes. Those that liked it are the best, and the rest are a step lower.
+pub fn stock_liked(edit shop: Shop, group: Text, item: Int, liked: Int, votes: Int) {
+  shop.add(group, item, shop.scale.best, liked)
+  shop.add(group, item, shop.scale.best - 1, votes - liked)
+}
+
+// Gives a group the items 0 to 4, which pass from 80 to 120 of 10,000 trials.
+pub fn stock_proven_five(edit trials: Shop, group: Text) {
+  for item in 0..5 {
+    stock_liked(edit trials, group, item, 80 + 10 * item, 10_000)
+  }
+}
+
+// Gives a group the items 0 to 4, which have 1,000 votes each and average from 4.78 to 4.82.
+pub fn stock_loved_five(edit shop: Shop, group: Text) {
+  for item in 0..5 { stock_liked(edit shop, group, item, 780 + 10 * item, 1000) }
+}
+
+// Gives an item random trials.
+pub fn run_trials(
+  edit rng: random.Rng,
+  edit trials: Shop,
+  group: Text,
+  item: Int,
+  rate: F64,
+  count: Int,
+) {
+  var passed = 0
+  for _ in 0..count {
+    if rng.chance(rate) { passed += 1 }
+  }
+
+  stock_liked(edit trials, group, item, passed, count)
+}
+
 // Items that get from 1 to 20 trials, all in family 0. Each group's true rate is drawn from
 // `lowest` to `highest`, and each item's from within 10 points of that. It returns the items' rates
 // too.

@@ -1,0 +1,60 @@
+// Where many votes show that a group's items are alike, a newcomer's vote mustn't overturn that.
+
+import random
+import ratings { five_stars, pass_fail }
+import ./shops { Shop, run_trials, stock_liked, stock_loved_five, stock_proven_five }
+
+const newcomer = 100
+
+test "one lucky trial doesn't top a group of proven items" {
+  var trials = Shop.new(pass_fail)
+  stock_proven_five(edit trials, "ads")
+  trials.add("ads", newcomer, 1)
+  for n in 1..=each(9, 0) { trials.add("ads", newcomer + n, 0) }
+
+  rows = trials.ranking("ads", by: each(:lower_bound, :score))
+  expect rows[0].item == 4 and rows[1..].all(row => row.summary.score < rows[0].summary.score)
+  lucky = trials.summary("ads", newcomer) else panic("it has a vote")
+  expect 0.008 <= lucky.group_average <= 0.02 and 0.008 <= lucky.score <= 0.02
+}
+
+test "nor does it score well where passes are rarer" {
+  var trials = Shop.new(pass_fail)
+  for item in 0..20 { stock_liked(edit trials, "ads", item, 8 + item % 5, 10_000) }
+  for n in 0..100 {
+    trials.add("ads", newcomer + n, if n == 0 { 1 } else { 0 })
+  }
+
+  expect trials.summary("ads", newcomer) is some(lucky) and lucky.score < 0.002
+}
+
+test "beside three proven items, thirty tiny samples seldom put a fluke first" {
+  var rng = random.new(1), upsets = 0
+  for _ in 0..500 {
+    var trials = Shop.new(pass_fail)
+    for item in 0..33 {
+      count = if item < 3 { 10_000 } else { rng.between(1, 3) }
+      run_trials(edit rng, edit trials, "ads", item, 0.005 + 0.01 * rng.float(), count)
+    }
+
+    rows = trials.ranking("ads")
+    if rows[0].item >= 3 and rows[0].summary.lower_bound > 0.015 { upsets += 1 }
+  }
+
+  expect upsets <= 10
+}
+
+test "one one-star vote hardly moves a loved group's average" {
+  var shop = Shop.new(five_stars)
+  stock_loved_five(edit shop, "kettles")
+  shop.add("kettles", newcomer, 1)
+  expect shop.prior("kettles") is some(kettles) and 4.75 <= kettles.average <= 4.81
+}
+
+test "an item that differs over many trials still stands out" {
+  var trials = Shop.new(pass_fail)
+  stock_proven_five(edit trials, "ads")
+  stock_liked(edit trials, "ads", newcomer, 500, 1000)
+  rows = trials.ranking("ads", by: each(:lower_bound, :score))
+  expect rows[0].item == newcomer and rows[0].summary.score > 0.45
+}
