@@ -2,6 +2,7 @@
 
 import random
 import ratings { five_stars, pass_fail }
+import ./crowds { drawn_crowd }
 import ./shops { Shop, run_trials, stock_liked, stock_loved_five, stock_proven_five }
 
 const newcomer = 100
@@ -49,6 +50,18 @@ test "one one-star vote hardly moves a loved group's average" {
   stock_loved_five(edit shop, "kettles")
   shop.add("kettles", newcomer, 1)
   expect shop.prior("kettles") is some(kettles) and 4.75 <= kettles.average <= 4.81
+}
+
+test "among five or more proven items that are alike, no newcomer's vote moves any score far" {
+  var rng = random.new(each(0..400))
+  crowd = drawn_crowd(edit rng)
+  var shop = Shop.new(crowd.scale)
+  crowd.add_proven(edit rng, edit shop, "all", items: rng.between(5, 30))
+  crowd.add_thin(edit rng, edit shop, "all", [0, 10, 100][rng.below(3)], most: rng.between(1, 10))
+  shop.add("all", newcomer, each(crowd.scale.worst, crowd.scale.best))
+  for row in shop.ranking("all") {
+    expect crowd.is_near(row.summary.score) and crowd.is_near(row.summary.group_average)
+  }
 }
 
 test "an item that differs over many trials still stands out" {
