@@ -24,6 +24,8 @@
 9. A family's ranking, mixed or not, lists each item that has votes in the family once, with the same
    summary as anywhere else.
 10. The items of any one group appear there in the same order as in that group's own ranking.
+11. Where many votes show that a group's items are alike, one newcomer's single vote doesn't overturn
+    that. README.md says how many it takes.
 
 ## Other rules
 - An item exists only while it has votes. The same item key in two groups is two items.
@@ -33,6 +35,12 @@
   beat hundreds of nearly perfect ones, as rule 1 forces in a group of just those two items.
 - A group's weight is at least one vote. Where the votes can't tell how items differ (one item, one
   vote each, or all votes alike) it's 10 outside a family, and a group with little data leans toward that.
+- A few stray votes in tiny samples (10 votes or fewer) don't lower a group's weight. While it's chosen,
+  the samples of each size are drawn in toward the items that have more votes, until their votes scatter
+  at most two standard errors more than those items' do. Averages and scores use the votes as they are.
+  - It takes three such items, or in a placed group, one.
+  - No more scatter is cut than five votes could cause from across the whole scale. So many tiny samples
+    that really differ still lower the weight.
 - A group has one weight. If its best sellers are alike and its other items aren't, the weight can jump
   from what suits one kind to what suits the other.
 - A score is never further above the item's average than the scale's span over the whole square root

@@ -2,13 +2,16 @@
 
 import ./cohorts { Cohort }
 
-// The items that have the same number of votes. The last three fields are as in a Cohort.
+// The items that have the same number of votes.
 pub data Batch {
   votes_each: Int,
   items: Int,
+  // These three are as in a Cohort.
   average: F64,
   scatter_within: F64,
   scatter_between: F64,
+  // What tempering cut from tiny samples, shared out over all votes. It's noise at any weight.
+  stray_variance: F64 = 0.0,
 }
 
 pub fn batches_of(cohorts: [Cohort]) -> List<Batch> {

@@ -9,6 +9,7 @@ import ./prior {
 }
 import ./scale { Scale }
 import ./score { is_on_scale, lucky_votes }
+import ./tempering { tempered }
 
 // How many votes the family counts for in a group's estimate of how votes scatter. On their own, a
 // few that happen to agree would look certain, and make every difference between items look real.
@@ -33,10 +34,15 @@ pub fn lean(cohorts: [Cohort], family: FamilyPrior, scale: Scale) -> Prior {
 
   batches = batches_of(cohorts)
   (noise, variance) = steadied_noise(batches, family)
+
+  // The family has shown what's usual for items, so here one is enough to compare tiny samples
+  // with.
+  calm = tempered(batches, scale, fewest: 1)
+  (calm_noise, _) = steadied_noise(calm, family)
   weight = if is_unanimous(cohorts) {
     F64(family.item_weight)
   } else {
-    likeliest_weight(batches, noise, tried => surprise_in(family, tried))
+    likeliest_weight(calm, calm_noise, tried => surprise_in(family, tried))
   }
 
   fit = fit_with(weight, batches, noise)

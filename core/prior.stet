@@ -10,6 +10,7 @@ import ./cohorts { Cohort }
 import ./scale { Scale }
 import ./score { Score, Weight, is_on_scale, max_weight, mean, one_vote, step }
 import ./search { likeliest }
+import ./tempering { tempered }
 
 // The weight that's assumed where the votes can't tell, as in a group of one item. It's a weak
 // guess, which is taken to be off by a factor of e² either way.
@@ -47,14 +48,14 @@ pub fn learn(cohorts: [Cohort], scale: Scale) -> Prior {
   claim any cohort in cohorts { cohort.reaches(above_worst) }
 
   batches = batches_of(cohorts)
-  noise = noise_in(batches)
+  calm = tempered(batches, scale)
   weight = if is_unanimous(cohorts) {
     default_weight
   } else {
-    likeliest_weight(batches, noise, surprise)
+    likeliest_weight(calm, noise_in(calm), surprise)
   }
 
-  fit = fit_with(weight, batches, noise)
+  fit = fit_with(weight, batches, noise_in(batches))
 
   // Both are in range already, but for the rounding of floats. That could otherwise put the average
   // of a group whose items all agree beyond every one of them.
@@ -105,8 +106,9 @@ pub fn noise_in(batches: [Batch]) -> Noise {
   var scatter_within = 0.0
   var degrees_of_freedom = batches.sum(batch => batch.items) - 1
   for batch in batches {
-    if batch.votes_each == 1 { continue }
     counted = min(batch.votes_each - 1, max_freedom_per_item)
+    scatter_within += batch.stray_variance * F64(batch.items * (counted + 1))
+    if counted == 0 { continue }
     scatter_within += batch.scatter_within * F64(counted) / F64(batch.votes_each - 1)
     degrees_of_freedom += batch.items * counted
   }

@@ -1,7 +1,7 @@
 // Items that all have the same true quality, for the tests of what one more vote may do to them.
 
 import random
-import ratings { Scale, Score, five_stars, pass_fail }
+import ratings { Scale, Score, Summary, five_stars, pass_fail }
 import ./shops { Shop }
 
 // Each vote is `usual`, but for a `share` of them that are `other`.
@@ -25,12 +25,26 @@ pub fn Crowd.add_proven(self, edit rng: random.Rng, edit shop: Shop, group: Text
 }
 
 // Adds items, numbered down from -1, that each have from 1 to `most` votes.
-pub fn Crowd.add_thin(self, edit rng: random.Rng, edit shop: Shop, group: Text, items: Int, most: Int) {
+pub fn Crowd.add_thin(
+  self,
+  edit rng: random.Rng,
+  edit shop: Shop,
+  group: Text,
+  items: Int,
+  most: Int,
+) {
   for item in -items..0 {
     for _ in 0..rng.between(1, most) {
       shop.add(group, item, if rng.chance(@share) { @other } else { @usual })
     }
   }
+}
+
+// Whether an item and its group are both given about their true quality. The exception is in
+// NOTES.md: a score rises by no more than the span over the whole square root of its votes.
+pub fn Crowd.is_recognized(self, item: Summary) -> Bool {
+  highest = item.average.units + Score(@scale.span()).units / item.votes.isqrt()
+  @is_near(item.group_average) and (@is_near(item.score) or item.score.units == highest)
 }
 
 // Whether a score is within a fiftieth of the scale of the items' true quality.

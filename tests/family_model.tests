@@ -2,11 +2,10 @@
 
 import random
 import ratings { Ratings, Scale, five_stars, pass_fail }
+import ./samples { Sample, drawn_in_alone, total }
 
-// An item's votes, their average, and the sum of their squared distances from it.
-data Sample { votes: F64, average: F64, scatter: F64 }
-
-// The same for some averages that each have their own variance, as a multiple of a vote's.
+// What a Sample is for votes, for some averages that each have their own variance, as a multiple of
+// a vote's.
 data Blend { average: F64, evidence: F64, scatter: F64, log_determinant: F64 }
 
 data FamilyFit { average: F64, variance: F64, evidence: F64, misfit: F64 }
@@ -34,14 +33,14 @@ test "a placed group's weight and average are as NOTES.md describes them" {
   (usual, usual_variance) = (F64(family.average), family.vote_deviation.powi(2))
   for group, samples in groups {
     prior = placed.prior(group) else panic("it has votes")
-    repeats = total(samples, sample => sample.votes - 1.0)
-    variance = (repeats * vote_variance(samples) + 10.0 * usual_variance) / (repeats + 10.0)
+    variance = steadied_variance(samples, usual_variance)
     expect prior.vote_deviation.powi(2).is_near(variance, 1e-9)
 
     (weight, guess) = (F64(prior.weight), F64(family.item_weight))
-    misfit = group_misfit(samples, variance, weight, guess)
+    calm = drawn_in_alone(samples, placed.scale.span(), fewest: 1)
+    misfit = group_misfit(calm, usual_variance, weight, guess)
     for rival in rivals(weight) {
-      expect misfit <= group_misfit(samples, variance, rival, guess) + 0.001
+      expect misfit <= group_misfit(calm, usual_variance, rival, guess) + 0.001
     }
 
     own = blend_items(samples, weight)
@@ -88,7 +87,13 @@ fn family_fitted(groups: [List<Sample>], for_items: F64, for_groups: F64) -> Fam
   }
 }
 
-fn group_misfit(samples: [Sample], variance: F64, weight: F64, guess: F64) -> F64 {
+fn steadied_variance(samples: [Sample], usual_variance: F64) -> F64 {
+  repeats = total(samples, sample => sample.votes - 1.0)
+  (repeats * vote_variance(samples) + 10.0 * usual_variance) / (repeats + 10.0)
+}
+
+fn group_misfit(samples: [Sample], usual_variance: F64, weight: F64, guess: F64) -> F64 {
+  variance = steadied_variance(samples, usual_variance)
   own = blend_items(samples, weight)
   surprise = min((weight / guess).ln().powi(2), 16.0 + (weight / 10.0).ln().powi(2) / 4.0)
   freedom = counted(samples) + F64(samples.size - 1)
@@ -99,8 +104,9 @@ fn group_misfit(samples: [Sample], variance: F64, weight: F64, guess: F64) -> F6
 fn counted(samples: [Sample]) -> F64 { total(samples, sample => min(sample.votes - 1.0, 30.0)) }
 
 fn vote_variance(samples: [Sample]) -> F64 {
-  total(samples, sample => min(1.0, 30.0 / (sample.votes - 1.0)) * sample.scatter)
-    / counted(samples)
+  strays = total(samples, sample => min(sample.votes, 31.0) * sample.strays)
+  own = total(samples, sample => min(1.0, 30.0 / (sample.votes - 1.0)) * sample.scatter)
+  (own + strays) / counted(samples)
 }
 
 fn blend_items(samples: [Sample], weight: F64) -> Blend {
@@ -116,12 +122,6 @@ fn blend(parts: [(F64, F64)]) -> Blend {
     scatter: total(parts, ((own, spread)) => (own - average).powi(2) / spread),
     log_determinant: total(parts, ((_, spread)) => spread.ln()) + evidence.ln(),
   }
-}
-
-fn total<T>(parts: [T], term: fn(T) -> F64) -> F64 {
-  var sum = 0.0
-  for part in parts { sum += term(part) }
-  sum
 }
 
 // The same votes without and with a family, which has up to 40 groups of up to 64 items. One group

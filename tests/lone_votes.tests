@@ -59,9 +59,7 @@ test "among five or more proven items that are alike, no newcomer's vote moves a
   crowd.add_proven(edit rng, edit shop, "all", items: rng.between(5, 30))
   crowd.add_thin(edit rng, edit shop, "all", [0, 10, 100][rng.below(3)], most: rng.between(1, 10))
   shop.add("all", newcomer, each(crowd.scale.worst, crowd.scale.best))
-  for row in shop.ranking("all") {
-    expect crowd.is_near(row.summary.score) and crowd.is_near(row.summary.group_average)
-  }
+  for row in shop.ranking("all") { expect crowd.is_recognized(row.summary) }
 }
 
 test "an item that differs over many trials still stands out" {

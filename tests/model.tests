@@ -2,9 +2,7 @@
 
 import random
 import ratings { Ratings, Scale, five_stars, pass_fail }
-
-// An item's votes, their average, and the sum of their squared distances from it.
-data Sample { votes: F64, average: F64, scatter: F64 }
+import ./samples { Sample, drawn_in_alone }
 
 data Fit { average: F64, variance: F64, evidence: F64, misfit: F64 }
 
@@ -13,8 +11,9 @@ test "a group's weight is the likeliest one, and the rest follows from it" {
   prior = all.prior(0) else panic("the group has votes")
   weight = F64(prior.weight)
   rivals = List.filled_by(16, power => 10.0.powi(power)) + [weight / 1.004, weight * 1.004]
+  calm = drawn_in_alone(samples, all.scale.span())
   for rival in rivals.filter(other => other >= 1.0) {
-    expect fitted(samples, weight).misfit <= fitted(samples, rival).misfit
+    expect fitted(calm, weight).misfit <= fitted(calm, rival).misfit
   }
 
   // The weight is reported to three places, so the true fit is between these.
@@ -40,10 +39,11 @@ test "no weight is likelier, even where two kinds of item call for different one
     if item < varied { continue }
 
     prior = all.prior(0) else panic("the group has votes")
-    misfit = fitted(samples, F64(prior.weight)).misfit
+    calm = drawn_in_alone(samples, span: 1)
+    misfit = fitted(calm, F64(prior.weight)).misfit
 
     // The weight is only found to about 0.1%, so a rival that's next to it may be a hair better.
-    for rival in rivals { expect misfit <= fitted(samples, rival).misfit + 0.001 }
+    for rival in rivals { expect misfit <= fitted(calm, rival).misfit + 0.001 }
   }
 }
 
@@ -88,6 +88,7 @@ fn fitted(samples: [Sample], weight: F64) -> Fit {
     counted = min(sample.votes - 1.0, 30.0)
     if counted > 0.0 { scatter += counted * sample.scatter / (sample.votes - 1.0) }
     scatter += (sample.average - average).powi(2) / (1.0 / sample.votes + 1.0 / weight)
+    scatter += (counted + 1.0) * sample.strays
     freedom += counted + 1.0
   }
 
@@ -121,7 +122,7 @@ fn own_limit(sample: Sample, worst: F64) -> F64 {
   worst + low * prize
 }
 
-// Up to 30 items, with from 1 to a million votes each. They're alike in some groups and not in
+// Up to 40 items, with from 1 to a million votes each. They're alike in some groups and not in
 // others.
 fn drawn_group(seed: Int) -> (Ratings<Int, Int>, List<Sample>) {
   scale = [pass_fail, five_stars, Scale { worst: -3, best: 7 }][seed % 3]
@@ -134,9 +135,15 @@ fn drawn_group(seed: Int) -> (Ratings<Int, Int>, List<Sample>) {
     all.add(0, item, if rng.chance(variety) { scale.best - 1 } else { scale.worst }, votes - liked)
   }
 
+  // Tiny samples at an end of the scale, which may be too few or too many to put down to luck.
+  strays = rng.below(3) * rng.below(6)
+  for item in items..items + strays {
+    all.add(0, item, if rng.chance(0.8) { scale.best } else { scale.worst }, rng.between(1, 11))
+  }
+
   // Groups in which every vote agrees have no likeliest weight, and core/prior.tests covers them.
   for rating in [scale.worst, scale.best] { all.add(0, 0, rating) }
-  samples = List.filled_by(items, item => sample_of(all, item))
+  samples = List.filled_by(items + strays, item => sample_of(all, item))
   (all, samples)
 }
 
