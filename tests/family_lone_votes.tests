@@ -1,0 +1,36 @@
+// Where many votes show that a family's groups are alike, a newcomer's vote mustn't overturn that.
+
+import ratings { five_stars, pass_fail }
+import ./shops { Shop, stock_liked, stock_loved_five, stock_proven_five }
+
+// Five groups of the proven five, and the groups "new" and "empty", which have no votes.
+fn proven_family() -> Shop {
+  var trials = Shop.new(pass_fail)
+  for group in ["a", "b", "c", "d", "e"] { stock_proven_five(edit trials, group) }
+  for group in ["a", "b", "c", "d", "e", "new", "empty"] { trials.place(group, "home") }
+  trials
+}
+
+test "one lucky trial in a new group doesn't upset its family" {
+  var trials = proven_family()
+  trials.add("new", 0, 1)
+  expect trials.family_prior("home") is some(home) and 0.008 <= home.average <= 0.02
+  expect trials.prior("empty") is some(empty) and 0.008 <= empty.average <= 0.02
+  expect trials.summary("new", 0) is some(lucky) and 0.008 <= lucky.score <= 0.02
+  expect trials.family_ranking("home", by: each(:lower_bound, :score))[0].item == 4
+}
+
+test "nor does one one-star vote" {
+  var shop = Shop.new(five_stars)
+  for group in ["a", "b", "c", "d", "e"] { stock_loved_five(edit shop, group) }
+  for group in ["a", "b", "c", "d", "e", "new"] { shop.place(group, "home") }
+  shop.add("new", 0, 1)
+  expect shop.family_prior("home") is some(home) and 4.75 <= home.average <= 4.81
+}
+
+test "a new group that differs over many trials still stands out" {
+  var trials = proven_family()
+  stock_liked(edit trials, "new", 0, 500, 1000)
+  rows = trials.family_ranking("home", by: each(:lower_bound, :score))
+  expect rows[0].group == "new" and rows[0].summary.score > 0.45
+}
