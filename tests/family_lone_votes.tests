@@ -1,6 +1,8 @@
 // Where many votes show that a family's groups are alike, a newcomer's vote mustn't overturn that.
 
+import random
 import ratings { five_stars, pass_fail }
+import ./crowds { drawn_crowd }
 import ./shops { Shop, stock_liked, stock_loved_five, stock_proven_five }
 
 // Five groups of the proven five, and the groups "new" and "empty", which have no votes.
@@ -26,6 +28,27 @@ test "nor does one one-star vote" {
   for group in ["a", "b", "c", "d", "e", "new"] { shop.place(group, "home") }
   shop.add("new", 0, 1)
   expect shop.family_prior("home") is some(home) and 4.75 <= home.average <= 4.81
+}
+
+test "among five or more proven groups that are alike, no newcomer's vote moves any score far" {
+  set_time_limit(120s)
+  var rng = random.new(each(0..150))
+  crowd = drawn_crowd(edit rng)
+  var shop = Shop.new(crowd.scale)
+  (proven, thin) = (rng.between(5, 8), [0, 10, 100][rng.below(3)])
+  for n in 0..proven {
+    crowd.add_proven(edit rng, edit shop, "{n}", items: rng.between(1, 6))
+    crowd.add_thin(edit rng, edit shop, "{n}", thin, most: rng.between(1, 10))
+  }
+
+  // The vote is in a proven group, in one that has only tiny samples, or in a group of its own.
+  crowd.add_thin(edit rng, edit shop, "thin", rng.below(30), most: rng.between(1, 10))
+  for n in 0..proven { shop.place("{n}", "home") }
+  for group in ["thin", "new"] { shop.place(group, "home") }
+  shop.add(each("0", "thin", "new"), 100, each(crowd.scale.worst, crowd.scale.best))
+
+  expect shop.family_prior("home") is some(home) and crowd.is_near(home.average)
+  for row in shop.family_ranking("home") { expect crowd.is_recognized(row.summary) }
 }
 
 test "a new group that differs over many trials still stands out" {
