@@ -24,8 +24,8 @@
 9. A family's ranking, mixed or not, lists each item that has votes in the family once, with the same
    summary as anywhere else.
 10. The items of any one group appear there in the same order as in that group's own ranking.
-11. Where many votes show that a group's items are alike, one newcomer's single vote doesn't overturn
-    that. README.md says how many it takes.
+11. Where many votes show that a group's items, or a family's groups, are alike, one newcomer's single
+    vote doesn't overturn that. README.md says how many it takes.
 
 ## Other rules
 - An item exists only while it has votes. The same item key in two groups is two items.
@@ -66,6 +66,8 @@
 - A family learns its average and how much its groups really differ, and has neither without votes. One
   huge group doesn't decide its average, and a group counts for at most 30 items in what the family
   learns about how votes and items scatter.
+- While a family's weights are chosen, tiny samples are drawn in three times: within each group, then
+  across the family, and last as whole groups, where a group has 10 votes or fewer in all.
 - A group's average is pulled far toward its family's where its evidence is thin and the groups are
   alike, and little where its votes show that it's different. Its scores and bounds use that average.
   - The family's average counts for at least one vote in it.

@@ -13,6 +13,7 @@ import ./prior {
 import ./scale { Scale }
 import ./score { Score, Weight, is_on_scale }
 import ./search { Candidate, likeliest }
+import ./tempering { tempered_family }
 
 // A group counts for at most this many items in the estimates of how votes and items scatter.
 // Otherwise one huge group would decide both for all of the others.
@@ -54,17 +55,17 @@ pub fn learn_family(groups: [List<Cohort>], scale: Scale) -> FamilyPrior {
   }
 
   batched = groups.map(cohorts => batches_of(cohorts))
+  calm = tempered_family(batched, batched.map(batches => share_of(batches)), scale)
   (item_weight, weight) = if all_votes_agree(groups) {
     (default_weight, default_weight)
   } else {
-    likeliest_weights(batched)
+    likeliest_weights(calm)
   }
 
-  pool = pool_with(item_weight, batched)
-  fit = pool.fit_with(weight)
+  fit = pool_with(item_weight, batched).fit_with(weight)
   FamilyPrior {
     average: among_groups(score_at(fit.average, scale), groups, scale),
-    group_deviation: pool.group_deviation(weight, fit),
+    group_deviation: pool_with(item_weight, calm).group_deviation(weight),
     weight: weight_of(weight),
     item_weight: weight_of(item_weight),
     vote_deviation: fit.variance.sqrt(),
@@ -124,7 +125,7 @@ fn pool_with(item_weight: F64, groups: [List<Batch>]) -> Pool {
       doubt -= F64(batch.items) * precision(batch, item_weight).ln()
     }
 
-    share = min(1.0, F64(max_items_per_group) / F64(batches.sum(batch => batch.items)))
+    share = share_of(batches)
     pool.members.push(Member { average: fit.average, evidence: fit.evidence })
     pool.scatter += share * noise.degrees_of_freedom * fit.variance
     pool.degrees_of_freedom += share * noise.degrees_of_freedom
@@ -132,6 +133,11 @@ fn pool_with(item_weight: F64, groups: [List<Batch>]) -> Pool {
   }
 
   pool
+}
+
+// How much of a group counts in the estimates of how votes and items scatter.
+fn share_of(batches: [Batch]) -> F64 {
+  min(1.0, F64(max_items_per_group) / F64(batches.sum(batch => batch.items)))
 }
 
 fn Pool.likeliest(self) -> Candidate {
@@ -178,7 +184,8 @@ fn Member.precision(self, weight: F64) -> F64 { @evidence * weight / (@evidence 
 
 // How far a group's true average is expected to be from the family's, given its votes. That can't
 // be read from the weight, which says nothing where votes don't scatter at all.
-fn Pool.group_deviation(self, weight: F64, fit: Fit) -> F64 {
+fn Pool.group_deviation(self, weight: F64) -> F64 {
+  fit = @fit_with(weight)
   var total = 0.0
   for member in @members {
     both = member.evidence + weight

@@ -47,7 +47,10 @@ pub fn lean(cohorts: [Cohort], family: FamilyPrior, scale: Scale) -> Prior {
 
   fit = fit_with(weight, batches, noise)
   gap = F64(family.average) - F64(scale.worst) - fit.average
-  share = family_share(gap, fit.evidence, variance, family)
+
+  // `variance` misses a stray vote that's its item's only one, which the fit's doesn't.
+  widest = max(variance, fit_with(weight, calm, calm_noise).variance)
+  share = family_share(gap, fit.evidence, widest, family)
 
   // The new weight shifts the average too, and that may not take it away from the family's.
   average = score_at(fit.average + share * gap, scale)

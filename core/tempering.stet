@@ -33,6 +33,36 @@ pub fn tempered(batches: [Batch], scale: Scale, fewest: Int = fewest_items) -> L
   batches.map(batch => tempering.apply(batch, batch.votes_each))
 }
 
+// The batches that a family's weights are chosen from. `shares` says how much each group counts
+// for.
+//
+// Items are compared within their group, and then across the family, for the groups that have none
+// to compare with. Last, a group with few votes in all is a tiny sample among the groups.
+pub fn tempered_family(groups: [List<Batch>], shares: [F64], scale: Scale) -> List<List<Batch>> {
+  within = groups.map(batches => tempered(batches, scale))
+  across = tempered_together(within, shares, scale, (batch, _) => batch.votes_each)
+  tempered_together(across, shares, scale, (_, group_votes) => group_votes)
+}
+
+fn tempered_together(
+  groups: [List<Batch>],
+  shares: [F64],
+  scale: Scale,
+  size_of: fn(Batch, Int) -> Int,
+) -> List<List<Batch>> {
+  var census = Census.new()
+  for at, batches in groups {
+    votes = batches.sum(batch => batch.votes())
+    for batch in batches { census.add(batch, size_of(batch, votes), shares[at]) }
+  }
+
+  tempering = census.tempering(scale, fewest_items)
+  groups.map(batches => {
+    votes = batches.sum(batch => batch.votes())
+    batches.map(batch => tempering.apply(batch, size_of(batch, votes)))
+  })
+}
+
 // Votes, by the size of the sample that they're in. `tiny[0]` has the samples of one vote.
 type Census { tiny: [Pile; lucky_votes], larger: Pile, votes: F64 }
 
@@ -40,8 +70,8 @@ fn Census.new() -> Census {
   Census { tiny: [Pile {}; lucky_votes], larger: Pile {}, votes: 0.0 }
 }
 
-fn Census.add(edit self, batch: Batch, size: Int) {
-  counted = min(1.0, F64(max_votes_per_item) / F64(batch.votes_each))
+fn Census.add(edit self, batch: Batch, size: Int, share: F64 = 1.0) {
+  counted = share * min(1.0, F64(max_votes_per_item) / F64(batch.votes_each))
   pile = Pile {
     items: batch.items,
     votes: counted * F64(batch.votes()),

@@ -30,6 +30,20 @@ test "nor does one one-star vote" {
   expect shop.family_prior("home") is some(home) and 4.75 <= home.average <= 4.81
 }
 
+test "nor does a pass among a new group's twenty lone trials make that group look different" {
+  var trials = Shop.new(pass_fail)
+  for group in ["a", "b", "c", "d", "e"] {
+    for item in 0..5 { stock_liked(edit trials, group, item, 8 + item, 10_000) }
+  }
+
+  for group in ["a", "b", "c", "d", "e", "new"] { trials.place(group, "home") }
+  for item in 0..20 {
+    trials.add("new", item, if item == 0 { 1 } else { 0 })
+  }
+
+  expect trials.summary("new", 0) is some(lucky) and lucky.score < 0.002
+}
+
 test "among five or more proven groups that are alike, no newcomer's vote moves any score far" {
   set_time_limit(120s)
   var rng = random.new(each(0..150))

@@ -2,7 +2,7 @@
 
 import random
 import ratings { Ratings, Scale, five_stars, pass_fail }
-import ./samples { Sample, drawn_in_alone, total }
+import ./samples { Entry, Sample, drawn_in, drawn_in_alone, total }
 
 // What a Sample is for votes, for some averages that each have their own variance, as a multiple of
 // a vote's.
@@ -14,13 +14,13 @@ test "a family's two weights are the likeliest, and the rest follows from them" 
   (alone, placed, groups) = drawn_family(seed: each(0..30))
   family = placed.family_prior(0) else panic("it has votes")
   (for_items, for_groups) = (F64(family.item_weight), F64(family.weight))
-  fit = family_fitted(groups, for_items, for_groups)
+  calm = drawn_in_family(groups, placed.scale.span())
+  misfit = family_fitted(calm, for_items, for_groups).misfit
   for a in rivals(for_items) {
-    for b in rivals(for_groups) {
-      expect fit.misfit <= family_fitted(groups, a, b).misfit + 0.001
-    }
+    for b in rivals(for_groups) { expect misfit <= family_fitted(calm, a, b).misfit + 0.001 }
   }
 
+  fit = family_fitted(groups, for_items, for_groups)
   own = List.filled_by(groups.size, group => average_of(alone, group)).sorted()
   expect F64(family.average).is_near(fit.average.clamp(own[0], own[own.size - 1]), 1e-4)
   expect (family.vote_deviation.powi(2) / fit.variance).is_near(1.0, 0.001)
@@ -45,7 +45,8 @@ test "a placed group's weight and average are as NOTES.md describes them" {
 
     own = blend_items(samples, weight)
     gap = usual - own.average
-    errors = gap.abs() / (max(variance, usual_variance) / own.evidence).sqrt()
+    widest = max(max(variance, usual_variance), fitted_variance(calm, usual_variance, weight))
+    errors = gap.abs() / (widest / own.evidence).sqrt()
     most = max(16.0 / errors.powi(2), (if gap < 0.0 { 10.0 } else { 1.0 }) / own.evidence)
     share = min(F64(family.weight) / (F64(family.weight) + own.evidence), most)
     ends = [average_of(alone, group), usual].sorted()
@@ -63,6 +64,23 @@ fn average_of(all: Ratings<Int, Int>, group: Int) -> F64 {
 fn rivals(weight: F64) -> List<F64> {
   nearby = [weight / 1.02, weight, weight * 1.02].filter(other => other >= 1.0)
   nearby + List.filled_by(8, power => 10.0.powi(power))
+}
+
+// Items are drawn in within their groups and then across the family, and last, whole groups are.
+fn drawn_in_family(groups: [List<Sample>], span: Int) -> List<List<Sample>> {
+  var calm = groups.map(samples => drawn_in_alone(samples, span))
+  for is_by_group in [false, true] {
+    entries = calm.flat_map(samples => samples.map(sample => Entry {
+      sample,
+      size: if is_by_group { total(samples, other => other.votes) } else { sample.votes },
+      share: min(1.0, 30.0 / F64(samples.size)),
+    }))
+
+    var rest = drawn_in(entries, span)
+    for edit samples in reverse calm { samples = rest.split_off(rest.size - samples.size) }
+  }
+
+  calm
 }
 
 // Restricted maximum likelihood for items within groups, with a weak guess that each weight is 10.
@@ -92,12 +110,16 @@ fn steadied_variance(samples: [Sample], usual_variance: F64) -> F64 {
   (repeats * vote_variance(samples) + 10.0 * usual_variance) / (repeats + 10.0)
 }
 
+fn fitted_variance(samples: [Sample], usual_variance: F64, weight: F64) -> F64 {
+  within = counted(samples) * steadied_variance(samples, usual_variance)
+  (within + blend_items(samples, weight).scatter) / (counted(samples) + F64(samples.size - 1))
+}
+
 fn group_misfit(samples: [Sample], usual_variance: F64, weight: F64, guess: F64) -> F64 {
-  variance = steadied_variance(samples, usual_variance)
-  own = blend_items(samples, weight)
+  variance = fitted_variance(samples, usual_variance, weight)
   surprise = min((weight / guess).ln().powi(2), 16.0 + (weight / 10.0).ln().powi(2) / 4.0)
   freedom = counted(samples) + F64(samples.size - 1)
-  freedom * (counted(samples) * variance + own.scatter).ln() + own.log_determinant + surprise
+  freedom * variance.ln() + blend_items(samples, weight).log_determinant + surprise
 }
 
 // The degrees of freedom within items, of which each has at most 30.
@@ -130,7 +152,7 @@ fn drawn_family(seed: Int) -> (Ratings<Int, Int>, Ratings<Int, Int>, List<List<S
   scale = [pass_fail, five_stars, Scale { worst: -3, best: 7 }][seed % 3]
   var rng = random.new(seed), alone = Ratings<Int, Int>.new(scale)
   (variety, span) = (0.3 * 0.1.powi(rng.below(3)), F64(scale.span()))
-  groups = List.filled_by(rng.between(2, 40), group => {
+  var groups = List.filled_by(rng.between(2, 40), group => {
     usual = if group == 0 { 0.4 + 0.2 * F64(seed % 2) } else { 0.5 + variety * (rng.float() - 0.5) }
     List.filled_by(rng.between(1, 1 << rng.below(7)), item => {
       // Groups in which every vote agrees have no likeliest weight, and other tests cover them.
@@ -147,6 +169,15 @@ fn drawn_family(seed: Int) -> (Ratings<Int, Int>, Ratings<Int, Int>, List<List<S
       }
     })
   })
+
+  // New groups whose one item has a few votes, nearly all at one end of the scale.
+  for _ in 0..rng.below(4) {
+    votes = F64(rng.between(4, 10))
+    alone.add(groups.size, 0, scale.best, votes.to_int_clamped(0, 10) - 1)
+    alone.add(groups.size, 0, scale.worst)
+    (average, scatter) = (F64(scale.best) - span / votes, (votes - 1.0) / votes * span * span)
+    groups.push([Sample { votes, average, scatter }])
+  }
 
   var placed = copy alone
   for group in 0..groups.size { placed.place(group, 0) }
