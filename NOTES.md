@@ -26,6 +26,7 @@
 10. The items of any one group appear there in the same order as in that group's own ranking.
 11. Where many votes show that a group's items, or a family's groups, are alike, one newcomer's single
     vote doesn't overturn that. README.md says how many it takes.
+12. A program that uses the package as README.md shows can be released, with nothing to prove or copy in.
 
 ## Other rules
 - An item exists only while it has votes. The same item key in two groups is two items.

@@ -490,8 +490,6 @@ fn Ratings.sorted_rows<Group: Key + Copy + Owned + Ordered, Item: Key + Copy + O
   learned: FamilyPrior,
   by: Order,
 ) -> List<RankedInFamily<Group, Item>> {
-  proved require identical(@family_prior(family), some(learned))
-
   claim result.all_distinct(row => (row.group, row.item))
   claim every group: Group, item: Item, rating: Int {
     if @family_of(group) == family and @count(group, item, rating) > 0 {
@@ -499,8 +497,9 @@ fn Ratings.sorted_rows<Group: Key + Copy + Owned + Ordered, Item: Key + Copy + O
     }
   }
 
-  claim every row in result {
-    @family_of(row.group) == family and @summary(row.group, row.item) == row.summary
+  claim every row in result { @family_of(row.group) == family }
+  claim if identical(@family_prior(family), some(learned)) {
+    every row in result { @summary(row.group, row.item) == row.summary }
   }
 
   claim every later in 0..result.size {
@@ -519,8 +518,9 @@ fn Ratings.sorted_rows<Group: Key + Copy + Owned + Ordered, Item: Key + Copy + O
       }
     }
 
-    invariant every row in rows {
-      names[..at].has(row.group) and @summary(row.group, row.item) == row.summary
+    invariant every row in rows { names[..at].has(row.group) }
+    invariant if identical(@family_prior(family), some(learned)) {
+      every row in rows { @summary(row.group, row.item) == row.summary }
     }
 
     rows.append(@rows_of(group, learned))
@@ -540,17 +540,16 @@ fn Ratings.sorted_rows<Group: Key + Copy + Owned + Ordered, Item: Key + Copy + O
 
 // A group's part of its family's ranking, in no order, given what the family has learned.
 fn Ratings.rows_of(self, group: Group, learned: FamilyPrior) -> List<RankedInFamily<Group, Item>> {
-  proved require @by_group.has(group)
-  proved require @family_of(group) is some(family)
-    and identical(@family_prior(family), some(learned))
+  require @by_group.has(group)
 
   claim result.all_distinct(row => row.item)
   claim every item, _ in @by_group[group].tallies {
     any row in result { row.item == item }
   }
 
-  claim every row in result {
-    row.group == group and @summary(group, row.item) == row.summary
+  claim every row in result { row.group == group }
+  claim if @family_of(group) is some(family) and identical(@family_prior(family), some(learned)) {
+    every row in result { @summary(group, row.item) == row.summary }
   }
 
   members = @by_group[group]
@@ -606,9 +605,6 @@ fn Ratings.check(self, rating: Int, count: Int) fails Refusal {
 }
 
 fn Ratings.adjust(edit self, group: Group, item: Item, rating: Int, change: Int) {
-  proved require @scale.has(rating)
-  proved require -@count(group, item, rating) <= change <= max_votes - @votes_in(group)
-
   claim @differs_by(old self, group, item, rating, change)
 
   edit members = @by_group.get_or_insert_by(group, () => groups.Group<Item>.new(@scale))

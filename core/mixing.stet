@@ -18,17 +18,17 @@ pub fn mix<Name: Key + Copy + Owned + Ordered, Item: Key + Copy + Owned + Ordere
   family_average: Score,
   scale: Scale,
 ) -> List<RankedInFamily<Name, Item>> {
-  proved require is_by_lower_bound(rows)
-
   claim identical(result, mixed_in_turn([], rows, family_average, scale))
-  claim is_permutation(result, rows)
-  claim every later in 0..result.size {
-    every earlier in 0..later {
-      may_precede(result[earlier], result[later], family_average, scale)
+  claim if is_by_lower_bound(rows) { is_permutation(result, rows) }
+  claim if is_by_lower_bound(rows) {
+    every later in 0..result.size {
+      every earlier in 0..later {
+        may_precede(result[earlier], result[later], family_average, scale)
+      }
     }
   }
 
-  proof turns_are_fair([], rows, family_average, scale)
+  proof if is_by_lower_bound(rows) { turns_are_fair([], rows, family_average, scale) }
 
   var listed = List<RankedInFamily<Name, Item>>()
   listed.reserve(rows.size)

@@ -48,11 +48,11 @@ pub fn sort_family<Name: Key + Copy + Owned + Ordered, Item: Key + Copy + Owned 
   edit rows: List<RankedInFamily<Name, Item>>,
   order: Order,
 ) {
-  proved require rows.all_distinct(row => (row.group, row.item))
-
   claim is_permutation(rows, old rows)
-  claim every later in 0..rows.size {
-    every earlier in 0..later { ranks_above_in_family(rows[earlier], rows[later], order) }
+  claim if (old rows).all_distinct(row => (row.group, row.item)) {
+    every later in 0..rows.size {
+      every earlier in 0..later { ranks_above_in_family(rows[earlier], rows[later], order) }
+    }
   }
 
   rows.sort_with((a, b) => {
