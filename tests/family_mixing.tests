@@ -123,3 +123,33 @@ test "a tiny sample waits for a loved item that's further down the run" {
   stock(edit shop, "toasters", "Lucky", 1)
   expect listed(shop) == "K99 K98 K97 Solid K80 Lucky K70 Dud"
 }
+
+// Six kettles, which have 1,000 votes each and average 4.5.
+fn shop_of_kettles() -> Shop {
+  var shop = Shop.new(five_stars)
+  for group in ["kettles", "toasters"] { shop.place(group, "home") }
+  for n in 1..=6 {
+    for stars in [4, 5] { shop.add("kettles", "K{n}", stars, count: 500) }
+  }
+
+  shop
+}
+
+test "a lone one-star review isn't lifted by its good group's score" {
+  var shop = shop_of_kettles()
+  for n in 1..=20 {
+    shop.add("toasters", "T{n}", 5, count: 800)
+    shop.add("toasters", "T{n}", 4, count: 200)
+  }
+
+  shop.add("toasters", "Lone", 1)
+  expect shop.family_ranking("home").map(row => row.item[..1]).join("")
+    == "T".repeat(20) + "KKKKKKL"
+}
+
+test "it takes eleven votes to break a run, even if all are five-star" {
+  (votes, order) = each((1, "K4 K5 K6 New"), (10, "K4 K5 K6 New"), (11, "New K4 K5 K6"))
+  var shop = shop_of_kettles()
+  shop.add("toasters", "New", 5, votes)
+  expect listed(shop) == "K1 K2 K3 {order}"
+}
