@@ -255,6 +255,18 @@ pub proof fn default_ranking_is_mixed(ratings: Ratings<Text, Text>, family: Text
   }
 }
 
+// Mixing never lists an item with ten votes or fewer above one that it would otherwise follow.
+pub proof fn tiny_samples_are_never_lifted(
+  ratings: Ratings<Text, Text>,
+  family: Text,
+  a: Size,
+  b: Size,
+) {
+  claim if ratings.family_ranking(family) returns rows and a < b < rows.size {
+    rows[a].summary.votes > 10 or ranks_above_in_family(rows[a], rows[b], :lower_bound)
+  }
+}
+
 // Two items of a group are in the same order in its family's ranking as in its own.
 pub proof fn groups_keep_their_order(
   ratings: Ratings<Text, Text>,
