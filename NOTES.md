@@ -1,10 +1,7 @@
 # Notes
 
 ## Open questions
-- Should mixing ever lift a tiny sample above hundreds of nearly perfect votes? As its ticket words it, it
-  would: after three such kettles, a toaster with one five-star review would pass the fourth. That breaks
-  rule 4, which the ticket doesn't name, so the rule is kept and the run goes on. It's kept at the limits
-  that README.md already promised, which cover up to 10 votes and not just one.
+None.
 
 ## Rules that must always hold
 1. An adjusted score lies between the item's own average and its group's. That's never beyond all of
@@ -27,6 +24,7 @@
 11. Where many votes show that a group's items, or a family's groups, are alike, one newcomer's single
     vote doesn't overturn that. README.md says how many it takes.
 12. A program that uses the package as README.md shows can be released, with nothing to prove or copy in.
+13. Mixing never lists an item with 10 votes or fewer above one that it would otherwise follow.
 
 ## Other rules
 - An item exists only while it has votes. The same item key in two groups is two items.
@@ -84,8 +82,6 @@
   key, then the lesser item key.
 - A family's ranking by lower bound is mixed, unless the caller turns that off. One by score never is.
   When the last three rows are from one group and the next would be too, the first unlisted item from any
-  other group is listed next, if its score is at least the family's average.
-  - For rule 4, an item with 10 votes or fewer also waits until every item with 100 or more that average
-    in the top tenth of the scale is listed.
+  other group is listed next, if it has more than 10 votes and its score is at least the family's average.
   - If that item can't be listed next, the run goes on, and no item further down is tried. The same item
     is looked at again after each row.

@@ -251,7 +251,7 @@ pub proof fn default_ranking_is_mixed(ratings: Ratings<Text, Text>, family: Text
   claim if ratings.family_ranking(family) returns rows
       and ratings.family_ranking(family, mixed: false) returns unmixed
       and ratings.family_prior(family) is some(usual) {
-    identical(rows, mixed_in_turn([], unmixed, usual.average, ratings.scale))
+    identical(rows, mixed_in_turn([], unmixed, usual.average))
   }
 }
 

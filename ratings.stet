@@ -427,8 +427,8 @@ pub fn Ratings.ranking<Group: Key + Copy + Owned, Item: Key + Copy + Owned + Ord
 // so it's much faster than a `ranking` of each group.
 //
 // By lower bound, it mixes the groups a little unless `mixed` is false: after three rows of one
-// group, the best item left in any other comes next, if it scores at least the family's average.
-// But 10 votes or fewer never pass 100 or more that average in the top tenth of the scale.
+// group, the best item left in any other comes next, if it has more than 10 votes and scores at
+// least the family's average.
 pub fn Ratings.family_ranking<Group: Key + Copy + Owned + Ordered, Item: Key + Copy + Owned + Ordered>(
   self,
   family: Group,
@@ -456,12 +456,12 @@ pub fn Ratings.family_ranking<Group: Key + Copy + Owned + Ordered, Item: Key + C
     }
   }
 
-  // Mixing lifts a row only past other groups' rows, and only if it scores the family's average or
-  // more. It never lifts a tiny sample past a large and nearly perfect one.
+  // Mixing lifts a row only past other groups' rows, and only if it has more than 10 votes and
+  // scores the family's average or more.
   claim if by == :lower_bound and @family_prior(family) is some(usual) {
     every later in 0..result.size {
       every earlier in 0..later {
-        mixing.may_precede(result[earlier], result[later], usual.average, @scale)
+        mixing.may_precede(result[earlier], result[later], usual.average)
       }
     }
   }
@@ -471,7 +471,7 @@ pub fn Ratings.family_ranking<Group: Key + Copy + Owned + Ordered, Item: Key + C
     identical(
       result,
       if mixed and by == :lower_bound {
-        mixing.mixed_in_turn([], unmixed, usual.average, @scale)
+        mixing.mixed_in_turn([], unmixed, usual.average)
       } else {
         unmixed
       },
@@ -480,7 +480,7 @@ pub fn Ratings.family_ranking<Group: Key + Copy + Owned + Ordered, Item: Key + C
 
   learned = @family_prior(family) else return []
   rows = @sorted_rows(family, learned, by)
-  if mixed and by == :lower_bound { mixing.mix(rows, learned.average, @scale) } else { rows }
+  if mixed and by == :lower_bound { mixing.mix(rows, learned.average) } else { rows }
 }
 
 // A family's ranking before it's mixed, given what the family has learned.

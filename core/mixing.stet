@@ -2,11 +2,8 @@
 
 part mixing_proofs
 
-import ./bound { tenths_up }
 import ./ranking { RankedInFamily, ranks_above_in_family }
-import ./scale { Scale }
-import ./score { Score, lucky_votes, step }
-import ./summary { Summary }
+import ./score { Score, lucky_votes }
 
 // After this many rows of one group, another group's item may come next.
 const long_run = 3
@@ -16,64 +13,54 @@ const long_run = 3
 pub fn mix<Name: Key + Copy + Owned + Ordered, Item: Key + Copy + Owned + Ordered>(
   take rows: List<RankedInFamily<Name, Item>>,
   family_average: Score,
-  scale: Scale,
 ) -> List<RankedInFamily<Name, Item>> {
-  claim identical(result, mixed_in_turn([], rows, family_average, scale))
+  claim identical(result, mixed_in_turn([], rows, family_average))
   claim if is_by_lower_bound(rows) { is_permutation(result, rows) }
   claim if is_by_lower_bound(rows) {
     every later in 0..result.size {
-      every earlier in 0..later {
-        may_precede(result[earlier], result[later], family_average, scale)
-      }
+      every earlier in 0..later { may_precede(result[earlier], result[later], family_average) }
     }
   }
 
-  proof if is_by_lower_bound(rows) { turns_are_fair([], rows, family_average, scale) }
+  proof if is_by_lower_bound(rows) { turns_are_fair([], rows, family_average) }
 
   var listed = List<RankedInFamily<Name, Item>>()
   listed.reserve(rows.size)
 
-  // The rows above `row` that aren't listed yet, which are all of one group, and how many of them
-  // are loved.
-  var waiting = Deque<RankedInFamily<Name, Item>>(), loved_waiting = 0
+  // The rows above `row` that aren't listed yet, which are all of one group.
+  var waiting = Deque<RankedInFamily<Name, Item>>()
   spec all = rows
-  spec goal = mixed_in_turn([], all, family_average, scale)
+  spec goal = mixed_in_turn([], all, family_average)
   for at, row in take rows {
     invariant every other in waiting.into_list() { other.group == waiting[0].group }
     invariant identical(
-      mixed_in_turn(listed, waiting.into_list() + all[at..], family_average, scale),
+      mixed_in_turn(listed, waiting.into_list() + all[at..], family_average),
       goal,
     )
 
     while waiting.first() is some(next) and next.group != row.group {
-      invariant loved_waiting
-        == waiting.into_list().count(other => is_nearly_perfect(other.summary, scale))
       invariant identical(
-        mixed_in_turn(listed, waiting.into_list() + all[at..], family_average, scale),
+        mixed_in_turn(listed, waiting.into_list() + all[at..], family_average),
         goal,
       )
 
-      proof one_turn(listed, waiting.into_list(), all[at..], family_average, scale)
+      proof one_turn(listed, waiting.into_list(), all[at..], family_average)
 
-      // A tiny sample's score can easily reach the family's average, so that test alone would let
-      // one five-star review outrank hundreds of nearly perfect ones.
-      is_good_enough = row.summary.score >= family_average
-        and (row.summary.votes > lucky_votes or loved_waiting == 0)
+      // A tiny sample's score is mostly its group's, so it can reach the family's average unearned.
+      is_good_enough = row.summary.score >= family_average and row.summary.votes > lucky_votes
       if is_good_enough and ends_in_long_run(listed, next.group) { break }
 
-      if is_loved(next.summary, scale) { loved_waiting -= 1 }
       listed.push(waiting.pop_front() else panic("it has a first row"))
     }
 
     if waiting.first() is some(next) and next.group != row.group {
       listed.push(row)
     } else {
-      if is_loved(row.summary, scale) { loved_waiting += 1 }
       waiting.push_back(row)
     }
   }
 
-  proof last_run_goes_on(listed, waiting.into_list(), family_average, scale)
+  proof last_run_goes_on(listed, waiting.into_list(), family_average)
   listed.append(waiting.into_list())
   listed
 }
@@ -85,24 +72,18 @@ fn ends_in_long_run<Name: Key + Copy + Owned, Item: Copy + Owned>(
   listed.size >= long_run and listed.last_items(long_run).all(row => row.group == group)
 }
 
-// Whether the item has 100 votes or more, which average in the top tenth of the scale.
-fn is_loved(summary: Summary, scale: Scale) -> Bool {
-  summary.votes >= 100 and summary.average.units >= scale.best * step - scale.span() * (step / 10)
-}
-
 // The rule that users are promised, one row at a time. It shares nothing with `mix`, so that it can
 // check it.
 pub spec fn mixed_in_turn<Name: Key + Copy + Owned, Item: Key + Copy + Owned>(
   listed: [RankedInFamily<Name, Item>],
   left: [RankedInFamily<Name, Item>],
   family_average: Score,
-  scale: Scale,
 ) -> [RankedInFamily<Name, Item>] {
   decreases left.size
 
   if left.size == 0 { return listed }
-  at = next_place(listed, left, family_average, scale)
-  mixed_in_turn(listed + [left[at]], left.without(at), family_average, scale)
+  at = next_place(listed, left, family_average)
+  mixed_in_turn(listed + [left[at]], left.without(at), family_average)
 }
 
 // Which of the rows that are left is listed next.
@@ -110,17 +91,16 @@ spec fn next_place<Name: Key + Copy + Owned, Item: Key + Copy + Owned>(
   listed: [RankedInFamily<Name, Item>],
   left: [RankedInFamily<Name, Item>],
   family_average: Score,
-  scale: Scale,
 ) -> Int {
   require left.size > 0
 
   claim 0 <= result < left.size
-  claim every passed in 0..result { may_pass(left[result], left[passed], family_average, scale) }
+  claim every passed in 0..result { may_pass(left[result], left[passed], family_average) }
 
   group = left[0].group
   if listed.size < 3 or any row in listed[listed.size - 3..] { row.group != group } { return 0 }
   other = left.find_where(row => row.group != group) else return 0
-  if every passed in 0..other { may_pass(left[other], left[passed], family_average, scale) } {
+  if every passed in 0..other { may_pass(left[other], left[passed], family_average) } {
     other
   } else {
     0
@@ -132,10 +112,8 @@ pub spec fn may_precede<Name: Key + Copy + Owned + Ordered, Item: Key + Copy + O
   earlier: RankedInFamily<Name, Item>,
   later: RankedInFamily<Name, Item>,
   family_average: Score,
-  scale: Scale,
 ) -> Bool {
-  ranks_above_in_family(earlier, later, :lower_bound)
-    or may_pass(earlier, later, family_average, scale)
+  ranks_above_in_family(earlier, later, :lower_bound) or may_pass(earlier, later, family_average)
 }
 
 // Whether mixing may ever list a row before one that ranks above it.
@@ -143,15 +121,8 @@ spec fn may_pass<Name: Key + Copy + Owned, Item: Key + Copy + Owned>(
   row: RankedInFamily<Name, Item>,
   passed: RankedInFamily<Name, Item>,
   family_average: Score,
-  scale: Scale,
 ) -> Bool {
-  row.group != passed.group
-    and row.summary.score >= family_average
-    and not (row.summary.votes <= 10 and is_nearly_perfect(passed.summary, scale))
-}
-
-spec fn is_nearly_perfect(summary: Summary, scale: Scale) -> Bool {
-  summary.votes >= 100 and summary.average.units >= tenths_up(scale, 9)
+  row.group != passed.group and row.summary.score >= family_average and row.summary.votes > 10
 }
 
 pub spec fn is_by_lower_bound<Name: Key + Copy + Owned + Ordered, Item: Key + Copy + Owned + Ordered>(

@@ -95,20 +95,20 @@ fn shop_with_a_dud(items: Str) -> Shop {
   shop
 }
 
-test "one five-star review breaks a run only after those with hundreds of nearly perfect votes" {
+test "one five-star review never breaks a run" {
   var shop = shop_with_a_dud("K78 K77")
   for n in 1..=5 { stock(edit shop, "kettles", "L{n}", 300 - n, n) }
   stock(edit shop, "toasters", "Lucky", 1)
   expect listed(shop, mixed: false) == "L1 L2 L3 L4 L5 K78 K77 Lucky Dud"
-  expect listed(shop) == "L1 L2 L3 L4 L5 Lucky K78 K77 Dud"
+  expect listed(shop) == "L1 L2 L3 L4 L5 K78 K77 Lucky Dud"
 }
 
-test "only ten votes or fewer wait, and only for a hundred or more that average 4.6" {
+test "only ten votes or fewer wait, whatever they would pass" {
   (votes, fives, threes, order) = each(
     (10, 80, 20, "Fourth New"),
     (11, 80, 20, "New Fourth"),
-    (10, 80, 19, "New Fourth"),
-    (10, 7999, 2001, "New Fourth"),
+    (10, 80, 19, "Fourth New"),
+    (10, 7999, 2001, "Fourth New"),
   )
   var shop = shop_with_a_dud("K99 K98 K97")
   stock(edit shop, "kettles", "Fourth", fives, threes)
@@ -117,11 +117,20 @@ test "only ten votes or fewer wait, and only for a hundred or more that average 
   expect listed(shop) == "K99 K98 K97 {order} Dud"
 }
 
-test "a tiny sample waits for a loved item that's further down the run" {
+test "a tiny sample waits for the whole run" {
   var shop = shop_with_a_dud("K99 K98 K97 K80 K70")
   stock(edit shop, "kettles", "Solid", 7900, 2100)
   stock(edit shop, "toasters", "Lucky", 1)
-  expect listed(shop) == "K99 K98 K97 Solid K80 Lucky K70 Dud"
+  expect listed(shop) == "K99 K98 K97 Solid K80 K70 Lucky Dud"
+}
+
+test "where the first other item is a tiny sample, none further down is tried" {
+  var shop = shop_with_a_dud("K99 K98 K97 K96")
+  stock(edit shop, "toasters", "Tiny", 10)
+  stock(edit shop, "mixers", "Fresh", 9, 2)
+  expect listed(shop) == "K99 K98 K97 K96 Tiny Fresh Dud"
+  shop.take_out("toasters")
+  expect listed(shop) == "K99 K98 K97 Fresh K96 Dud"
 }
 
 // Six kettles, which have 1,000 votes each and average 4.5.

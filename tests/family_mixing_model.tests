@@ -10,36 +10,28 @@ test "a family is mixed as the plain rule says, and each group keeps its own ran
   all = lopsided_family(seed: each(0..150), scale)
   average = all.family_prior(0)?.average else panic("it has votes")
   rows = all.family_ranking(0)
-  expect rows == plainly_mixed(all.family_ranking(0, mixed: false), average, scale)
+  expect rows == plainly_mixed(all.family_ranking(0, mixed: false), average)
   for group in 0..4 {
     expect rows.filter(row => row.group == group).map(row => (row.item, row.summary))
       == all.ranking(group).map(row => (row.item, row.summary))
   }
 }
 
-fn plainly_mixed(unmixed: [Row], average: Score, scale: Scale) -> List<Row> {
+fn plainly_mixed(unmixed: [Row], average: Score) -> List<Row> {
   var listed = List<Row>(), left = copy unmixed
-  while not left.is_empty() {
-    listed.push(left.remove(next_place(listed, left, average, scale)))
-  }
+  while not left.is_empty() { listed.push(left.remove(next_place(listed, left, average))) }
 
   listed
 }
 
-fn next_place(listed: [Row], left: [Row], average: Score, scale: Scale) -> Int {
+fn next_place(listed: [Row], left: [Row], average: Score) -> Int {
   if listed.last_items(3).count(row => row.group == left[0].group) < 3 { return 0 }
   other = left.find_where(row => row.group != left[0].group) else return 0
-  if left[other].summary.score < average { return 0 }
-
-  has_loved = left.any(row => {
-    row.summary.votes >= 100 and row.summary.average * 10 >= Score(9 * scale.best + scale.worst)
-  })
-
-  if has_loved and left[other].summary.votes <= 10 { 0 } else { other }
+  if left[other].summary.score < average or left[other].summary.votes <= 10 { 0 } else { other }
 }
 
 // Up to 40 items in up to four groups, most of them in the first. Many tie, and many have votes
-// and averages at the limits of the rule.
+// at the limit of the rule.
 fn lopsided_family(seed: Int, scale: Scale) -> Ratings<Int, Int> {
   var rng = random.new(seed), all = Ratings<Int, Int>.new(scale)
   for item in 0..rng.between(1, 40) {
