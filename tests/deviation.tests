@@ -1,0 +1,56 @@
+// How much a group's items really differ, as `item_deviation` reports it.
+
+import ratings { Scale, five_stars, pass_fail }
+import ./shops { Shop }
+
+// Gives an item votes that have this average, from the two ratings that are nearest to it.
+fn stock(edit shop: Shop, group: Text, item: Int, average: F64, votes: Int = 1000) {
+  points = (average * F64(votes)).round().to_int() else panic("it's small")
+  low = min(points.floor_div(votes), shop.scale.best - 1)
+  shop.add(group, item, low + 1, points - low * votes)
+  shop.add(group, item, low, votes - (points - low * votes))
+}
+
+fn deviation(shop: Shop, group: Text) -> F64 {
+  shop.prior(group)?.item_deviation() else panic("it or its family has votes")
+}
+
+test "items at opposite ends of the scale differ most" {
+  (scale, lows, low, high, right) = each(
+    (pass_fail, 50, 0.4, 0.6, 0.1),
+    (pass_fail, 50, 0.05, 0.95, 0.45),
+    (pass_fail, 50, 0.0, 1.0, 0.5),
+    (pass_fail, 10, 0.0, 0.999, 0.3),
+    (five_stars, 50, 1.1, 4.9, 1.9),
+  )
+  var shop = Shop.new(scale)
+  for item in 0..100 {
+    stock(edit shop, "a", item, if item < lows { low } else { high })
+  }
+
+  expect deviation(shop, "a").is_near(right, right / 10.0)
+}
+
+test "so they do in a family, which expects the same of a group that can't show it" {
+  var trials = Shop.new(pass_fail)
+  for group in ["a", "b"] {
+    for item in 0..100 { stock(edit trials, group, item, F64(item % 2)) }
+  }
+
+  for group in ["a", "b", "one item", "empty"] { trials.place(group, "home") }
+  if each(false, true) { stock(edit trials, "one item", 0, 1.0) }
+  expect deviation(trials, each("a", "one item", "empty")).is_near(0.5, 0.05)
+}
+
+test "a few trials each are enough to show it" {
+  var trials = Shop.new(pass_fail)
+  votes = each(2, 3, 10)
+  for item in 0..100 { stock(edit trials, "a", item, F64(item % 2), votes) }
+  expect deviation(trials, "a").is_near(0.5, 0.05)
+}
+
+test "one item can't show it, so the weight's guess stands" {
+  var shop = Shop.new(five_stars)
+  for stars in [1, 5] { shop.add("a", 0, stars, count: 500) }
+  expect deviation(shop, "a").to_fixed(2) == "0.63"
+}
