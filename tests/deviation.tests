@@ -1,6 +1,8 @@
 // How much a group's items really differ, as `item_deviation` reports it.
 
+import random
 import ratings { Scale, five_stars, pass_fail }
+import ./samples { total }
 import ./shops { Shop }
 
 // Gives an item votes that have this average, from the two ratings that are nearest to it.
@@ -40,6 +42,36 @@ test "so they do in a family, which expects the same of a group that can't show 
   for group in ["a", "b", "one item", "empty"] { trials.place(group, "home") }
   if each(false, true) { stock(edit trials, "one item", 0, 1.0) }
   expect deviation(trials, each("a", "one item", "empty")).is_near(0.5, 0.05)
+}
+
+test "with many votes each, it's the standard deviation of the items' averages" {
+  var rng = random.new(each(0..300))
+  var shop = Shop.new([pass_fail, five_stars, Scale { worst: -50, best: 50 }][rng.below(3)])
+
+  // The first two items are at the ends of a range, and in some groups the rest are too.
+  (width, is_split) = (F64(shop.scale.span()) * 0.2.powi(rng.below(4)), rng.chance(0.5))
+  averages = List.filled_by(rng.between(2, 50), item => {
+    place = if is_split or item < 2 { F64(item % 2) } else { rng.float() }
+    F64(shop.scale.worst) + width * place
+  })
+
+  for item, average in averages {
+    stock(edit shop, "a", item, average, 10.pow(rng.between(6, 9)))
+  }
+
+  // Another group of the family has items that are all alike, or at the ends of the scale.
+  apart = rng.below(2) * shop.scale.span()
+  for item in 0..20 {
+    stock(edit shop, "b", item, F64(shop.scale.worst + item % 2 * apart))
+  }
+
+  if each(false, true) {
+    for group in ["a", "b"] { shop.place(group, "home") }
+  }
+
+  mean = total(averages, average => average) / F64(averages.size)
+  right = (total(averages, average => (average - mean).powi(2)) / F64(averages.size)).sqrt()
+  expect deviation(shop, "a").is_near(right, right / 20.0)
 }
 
 test "a few trials each are enough to show it" {
