@@ -42,6 +42,9 @@ None.
     that really differ still lower the weight.
 - A group has one weight. If its best sellers are alike and its other items aren't, the weight can jump
   from what suits one kind to what suits the other.
+- With many votes each, `item_deviation()` is the standard deviation of the items' averages. With fewer,
+  it leans toward the guess that the weight stands for. With one item or one vote each, it's that guess, or
+  in a family whose items differ by more than their votes do, the family's figure.
 - A score is never further above the item's average than the scale's span over the whole square root
   of its votes. It's never further below than that, or than ten spans over its votes if that's more,
   as it is under 100 votes. So an outstanding item in a uniform group keeps what it has earned beyond

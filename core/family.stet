@@ -7,8 +7,8 @@
 import ./batch { Batch, batches_of }
 import ./cohorts { Cohort }
 import ./prior {
-  Fit, default_weight, fit_with, is_unanimous, learn, noise_in, precision, score_at, surprise,
-  weight_of,
+  Fit, default_weight, deviation_in, fit_with, is_unanimous, learn, noise_in, precision, score_at,
+  surprise, weight_of,
 }
 import ./scale { Scale }
 import ./score { Score, Weight, is_on_scale }
@@ -39,6 +39,8 @@ pub data FamilyPrior {
   evidence: F64,
   // How many of the family's groups have votes.
   groups: Int,
+  // How much a group's items really differ, where that's more than `item_weight` can say.
+  seen_item_deviation: F64? = none,
 }
 
 // Each of `groups` is the cohorts of a group that has votes.
@@ -71,6 +73,11 @@ pub fn learn_family(groups: [List<Cohort>], scale: Scale) -> FamilyPrior {
     vote_deviation: fit.variance.sqrt(),
     evidence: fit.evidence,
     groups: groups.size,
+    seen_item_deviation: if item_weight > 1.0 {
+      none
+    } else {
+      item_deviation_in(calm, item_weight)
+    },
   }
 }
 
@@ -93,6 +100,19 @@ fn among_groups(average: Score, groups: [List<Cohort>], scale: Scale) -> Score {
 fn likeliest_weights(groups: [List<Batch>]) -> (F64, F64) {
   for_items = likeliest(weight => pool_with(weight, groups).likeliest().misfit + surprise(weight))
   (for_items.weight, pool_with(for_items.weight, groups).likeliest().weight)
+}
+
+// How much items differ within the groups whose votes can show it, if there are any.
+fn item_deviation_in(groups: [List<Batch>], item_weight: F64) -> F64? {
+  var total = 0.0, items = 0.0
+  for batches in groups {
+    deviation = deviation_in(batches, item_weight, noise_in(batches)) else continue
+    counted = share_of(batches) * F64(batches.sum(batch => batch.items))
+    total += counted * deviation.powi(2)
+    items += counted
+  }
+
+  if items == 0.0 { none } else { (total / items).sqrt() }
 }
 
 fn all_votes_agree(groups: [List<Cohort>]) -> Bool {

@@ -4,8 +4,8 @@ import ./batch { Batch, batches_of }
 import ./cohorts { Cohort }
 import ./family { FamilyPrior }
 import ./prior {
-  Noise, Prior, fit_with, is_unanimous, learn, likeliest_weight, noise_in, score_at, surprise,
-  weight_of,
+  Noise, Prior, deviation_in, fit_with, is_unanimous, learn, likeliest_weight, noise_in, score_at,
+  surprise, weight_of,
 }
 import ./scale { Scale }
 import ./score { is_on_scale, lucky_votes }
@@ -59,6 +59,7 @@ pub fn lean(cohorts: [Cohort], family: FamilyPrior, scale: Scale) -> Prior {
     weight: weight_of(weight),
     vote_deviation: variance.sqrt(),
     evidence: 1.0 / ((1.0 - share) / fit.evidence + share.powi(2) / family.evidence),
+    seen_deviation: deviation_in(calm, weight, calm_noise) else family.seen_item_deviation,
   }
 }
 
@@ -106,5 +107,6 @@ pub fn newcomer(family: FamilyPrior) -> Prior {
     weight: family.item_weight,
     vote_deviation: family.vote_deviation,
     evidence: 1.0 / (1.0 / F64(family.weight) + 1.0 / family.evidence),
+    seen_deviation: family.seen_item_deviation,
   }
 }

@@ -33,10 +33,15 @@ pub data Prior {
   vote_deviation: F64,
   // How many votes for one item would pin its quality down as well as `average` is pinned down.
   evidence: F64,
+  // What `item_deviation` returns, if votes have shown it.
+  seen_deviation: F64? = none,
 }
 
-// The standard deviation of the items' true qualities, which is how much they really differ.
-pub fn Prior.item_deviation(self) -> F64 { @vote_deviation / F64(@weight).sqrt() }
+// The standard deviation of the items' true qualities, which is how much they really differ. Where
+// votes can't show it, it's the guess that the weight stands for.
+pub fn Prior.item_deviation(self) -> F64 {
+  @seen_deviation else (@vote_deviation / F64(@weight).sqrt())
+}
 
 pub fn learn(cohorts: [Cohort], scale: Scale) -> Prior {
   require not cohorts.is_empty()
@@ -49,10 +54,11 @@ pub fn learn(cohorts: [Cohort], scale: Scale) -> Prior {
 
   batches = batches_of(cohorts)
   calm = tempered(batches, scale)
+  calm_noise = noise_in(calm)
   weight = if is_unanimous(cohorts) {
     default_weight
   } else {
-    likeliest_weight(calm, noise_in(calm), surprise)
+    likeliest_weight(calm, calm_noise, surprise)
   }
 
   fit = fit_with(weight, batches, noise_in(batches))
@@ -67,6 +73,7 @@ pub fn learn(cohorts: [Cohort], scale: Scale) -> Prior {
     weight: weight_of(weight),
     vote_deviation: fit.variance.sqrt(),
     evidence: fit.evidence,
+    seen_deviation: deviation_in(calm, weight, calm_noise),
   }
 }
 
@@ -137,6 +144,31 @@ pub fn fit_with(weight: F64, batches: [Batch], noise: Noise) -> Fit {
   // A group of one vote has no degrees of freedom, and no scatter either.
   variance = if noise.degrees_of_freedom == 0.0 { 0.0 } else { scatter / noise.degrees_of_freedom }
   Fit { average, variance, evidence }
+}
+
+// How far an item's true quality is expected to be from the group's average, given its votes. It's
+// none for one item, or one vote each.
+pub fn deviation_in(batches: [Batch], weight: F64, noise: Noise) -> F64? {
+  items = F64(batches.sum(batch => batch.items))
+  freedom_within = noise.degrees_of_freedom - (items - 1.0)
+  if items == 1.0 or freedom_within == 0.0 { return none }
+
+  fit = fit_with(weight, batches, noise)
+  var seen = 0.0, unseen = 0.0, trusted = 0.0, by_chance = 0.0
+  for batch in batches {
+    votes = F64(batch.votes_each)
+    trust = (votes / (votes + weight)).powi(2)
+    seen += trust * batch.scatter_around(fit.average)
+    unseen += F64(batch.items) * fit.variance / (votes + weight)
+    trusted += trust * F64(batch.items)
+    by_chance += trust * F64(batch.items) * noise.scatter_within / freedom_within / votes
+  }
+
+  // A weight can't go below one, so there it may pull items too close. Their averages then say
+  // more, less what chance adds to them.
+  expected = (seen + unseen) / items
+  variance = if weight > 1.0 { expected } else { max(expected, (seen - by_chance) / trusted) }
+  variance.sqrt()
 }
 
 // The variance of a vote, divided by that of an item's average around the group's.

@@ -17,7 +17,8 @@ test "groups with wildly different counts are ranked" {
   rows = votes.ranking(0)
   prior = votes.prior(0) else panic("the group has votes")
   expect rows.sum(row => row.summary.votes) == votes.votes_in(0)
-  expect 0.0 <= prior.item_deviation() <= prior.vote_deviation <= F64(scale.span())
+  expect 0.0 <= prior.item_deviation() <= F64(scale.span())
+  expect 0.0 <= prior.vote_deviation <= F64(scale.span())
   expect rows.any(row => row.summary.average <= prior.average)
   expect rows.any(row => row.summary.average >= prior.average)
 }
@@ -87,6 +88,7 @@ test "families of groups with wildly different counts are ranked" (seed: Int) {
     expect min(own, family.average) <= prior.average <= max(own, family.average)
     expect rows.any(row => row.summary.average <= prior.average)
     expect rows.any(row => row.summary.average >= prior.average)
+    expect 0.0 <= prior.item_deviation() <= F64(scale.span())
     expect 0.0 <= prior.vote_deviation <= F64(scale.span())
     expect prior.evidence > 0.0 and prior.evidence.is_finite()
   }

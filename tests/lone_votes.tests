@@ -62,6 +62,14 @@ test "among five or more proven items that are alike, no newcomer's vote moves a
   for row in shop.ranking("all") { expect crowd.is_recognized(row.summary) }
 }
 
+test "nor does a lucky trial change how much the items are said to differ" {
+  var trials = Shop.new(pass_fail)
+  stock_proven_five(edit trials, "ads")
+  before = trials.prior("ads")?.item_deviation() else panic("it has votes")
+  trials.add("ads", newcomer, 1)
+  expect trials.prior("ads") is some(ads) and ads.item_deviation().is_near(before, 0.0005)
+}
+
 test "an item that differs over many trials still stands out" {
   var trials = Shop.new(pass_fail)
   stock_proven_five(edit trials, "ads")
