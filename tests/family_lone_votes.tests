@@ -22,7 +22,15 @@ test "one lucky trial in a new group doesn't upset its family" {
   expect trials.family_ranking("home", by: each(:lower_bound, :score))[0].item == 4
 }
 
-test "nor does one one-star vote" {
+test "it does more beside fewer groups, as the README says" {
+  (gone, score) = each((3, "0.033"), (2, "0.013"))
+  var trials = proven_family()
+  for group in ["a", "b", "c"][..gone] { trials.take_out(group) }
+  trials.add("new", 0, 1)
+  expect trials.summary("new", 0) is some(lucky) and F64(lucky.score).to_fixed(3) == score
+}
+
+test "one one-star vote in a new group doesn't upset its family" {
   var shop = Shop.new(five_stars)
   for group in ["a", "b", "c", "d", "e"] { stock_loved_five(edit shop, group) }
   for group in ["a", "b", "c", "d", "e", "new"] { shop.place(group, "home") }

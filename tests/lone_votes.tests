@@ -45,6 +45,18 @@ test "beside three proven items, thirty tiny samples seldom put a fluke first" {
   expect upsets <= 10
 }
 
+test "it takes three proven items to put a lone pass down to luck, as the README says" {
+  (proven, score) = each((2, 0.6), (3, 0.014), (5, 0.011))
+  var trials = Shop.new(pass_fail)
+  for item in 0..proven {
+    stock_liked(edit trials, "ads", item, 80 + 10 * ((item + 2) % 5), 10_000)
+  }
+
+  trials.add("ads", newcomer, 1)
+  expect trials.summary("ads", newcomer) is some(lucky)
+    and F64(lucky.score).is_near(score, score / 20.0)
+}
+
 test "one one-star vote hardly moves a loved group's average" {
   var shop = Shop.new(five_stars)
   stock_loved_five(edit shop, "kettles")
