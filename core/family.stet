@@ -84,6 +84,17 @@ pub fn learn_family(groups: [List<Cohort>], scale: Scale) -> FamilyPrior {
 // The fit weighs each group's items afresh, which could put it beyond the average that every group
 // has alone. Those take long to learn, so this stops once it has seen one on each side.
 fn among_groups(average: Score, groups: [List<Cohort>], scale: Scale) -> Score {
+  require not groups.is_empty(), groups.all(cohorts => not cohorts.is_empty())
+
+  claim is_on_scale(result, scale)
+  claim any cohorts in groups {
+    learn(cohorts, scale) returns _ and learn(cohorts, scale).average <= result
+  }
+
+  claim any cohorts in groups {
+    learn(cohorts, scale) returns _ and learn(cohorts, scale).average >= result
+  }
+
   var lowest = learn(groups[0], scale).average
   var highest = lowest
   for cohorts in groups[1..] {
