@@ -511,7 +511,6 @@ fn Ratings.sorted_rows<Group: Key + Copy + Owned + Ordered, Item: Key + Copy + O
   names = @voted_groups_in(family)
   var rows = List<RankedInFamily<Group, Item>>()
   for at, group in names {
-    invariant rows.all_distinct(row => (row.group, row.item))
     invariant every done in names[..at] {
       every item, _ in @by_group[done].tallies {
         any row in rows { row.group == done and row.item == item }

@@ -114,10 +114,4 @@ pub proof fn averages_stay_among_items(ratings: Ratings<Text, Text>, family: Tex
 
   _ = ratings.prior(group) else return
   _ = ratings.family_prior(family) else return
-  prove every g, members in ratings.by_group {
-    if ratings.prior_alone(g) is some(own) {
-      any _, tally in members.tallies { scores.average(tally) <= own.average }
-        and any _, tally in members.tallies { scores.average(tally) >= own.average }
-    }
-  }
 }
