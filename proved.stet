@@ -181,6 +181,7 @@ pub proof fn one_review_never_outranks_hundreds(
   above = rows.find_where(row => row.item == loved) else return
   below = rows.find_where(row => row.item == lucky) else return
   prove rows[below].summary.votes == 1
+
   // The lemma keeps this search short.
   prove rows[above].summary.average >= 4.6 by {
     high_average_survives_rounding(ratings, group, loved)
