@@ -121,7 +121,7 @@ pub proof fn more_votes_pull_less(
   quotient_shrinks(scale.span() * step * lucky_votes, fewer, more)
 }
 
-// The limits as NOTES.md gives them. They have their own numbers, so that they check the code's
+// The limits as README.md gives them. They have their own numbers, so that they check the code's
 // too.
 pub proof fn pull_is_limited(own: Score, votes: Int, group: Score, weight: Weight, scale: Scale) {
   require 1 <= votes <= max_votes, is_on_scale(own, scale), is_on_scale(group, scale)

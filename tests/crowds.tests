@@ -41,7 +41,7 @@ pub fn Crowd.add_thin(
 }
 
 // Whether an item and its group are both given about their true quality. The exception is in
-// NOTES.md: a score rises by no more than the span over the whole square root of its votes.
+// README.md: a score rises by no more than the span over the whole square root of its votes.
 pub fn Crowd.is_recognized(self, item: Summary) -> Bool {
   highest = item.average.units + Score(@scale.span()).units / item.votes.isqrt()
   @is_near(item.group_average) and (@is_near(item.score) or item.score.units == highest)

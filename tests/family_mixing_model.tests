@@ -1,4 +1,4 @@
-// Compares a mixed ranking with the rule as NOTES.md words it, followed one row at a time.
+// Compares a mixed ranking with the rule as README.md words it, followed one row at a time.
 
 import random
 import ratings { RankedInFamily, Ratings, Scale, Score, five_stars, pass_fail }

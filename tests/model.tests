@@ -47,7 +47,7 @@ test "no weight is likelier, even where two kinds of item call for different one
   }
 }
 
-test "each score and lower bound is as NOTES.md describes it" {
+test "each score and lower bound is as README.md and NOTES.md describe it" {
   (all, samples) = drawn_group(seed: each(0..150))
   prior = all.prior(0) else panic("the group has votes")
   (weight, worst) = (F64(prior.weight), F64(all.scale.worst))
