@@ -31,6 +31,24 @@ test "a refused call says why, and changes nothing" {
   expect star_counts(reviews, "Aria") == [0, 0, 0, 0, 1]
 }
 
+test "a count of 0 is accepted, even for an item without votes or in a full group" {
+  var reviews = Ratings<Text, Text>.new(five_stars)
+  reviews.add("kettles", "Aria", 5)
+  reviews.withdraw("kettles", "Brio", 5, count: 0)
+  expect reviews.counts() == [Count { group: "kettles", item: "Aria", rating: 5, count: 1 }]
+
+  reviews.add("kettles", "Aria", 5, count: 999_999_999_999_999)
+  expect reviews.add("kettles", "Aria", 5, count: 0) succeeds
+  expect reviews.add("kettles", "Aria", 5) fails :too_many_votes
+}
+
+test "a rating that's off the scale is reported before a negative count" {
+  var reviews = Ratings<Text, Text>.new(five_stars)
+  reviews.add("kettles", "Aria", 5)
+  expect reviews.add("kettles", "Aria", 6, count: -1) fails :off_scale(6)
+  expect reviews.withdraw("kettles", "Aria", 6, count: -1) fails :off_scale(6)
+}
+
 test "a trial can only pass or fail" {
   var trials = Ratings<Text, Text>.new(pass_fail)
   for outcome in [0, 1] { trials.add("mirrors", "north", outcome) }
@@ -111,6 +129,21 @@ test "a summary and a ranking flag an item as divided right up to each threshold
   reviews.stock("kettles", "mirror image", counts.reversed())
   expect reviews.summary("kettles", "Aria")?.is_divided == is_divided
   expect reviews.ranking("kettles").map(row => row.summary.is_divided) == [is_divided, is_divided]
+}
+
+test "with half stars, the camps of a divided item are 1 to 3 and 8 to 10" {
+  (low, high, is_divided) = each((3, 8, true), (4, 8, false), (3, 7, false))
+  var reviews = Ratings<Text, Text>.new(Scale { worst: 1, best: 10 })
+  for halves in [low, high] { reviews.add("kettles", "Aria", halves, count: 5) }
+  expect reviews.summary("kettles", "Aria")?.is_divided == is_divided
+}
+
+test "a better vote raises a score, but may lower its bound" {
+  (fives, score, bound) = each((0, "2.00", "1.86"), (1, "2.15", "1.84"))
+  var reviews = Ratings<Text, Text>.new(five_stars)
+  reviews.stock("kettles", "Aria", [0, 19, 0, 0, fives])
+  aria = reviews.summary("kettles", "Aria") else panic("it has votes")
+  expect F64(aria.score).to_fixed(2) == score and F64(aria.lower_bound).to_fixed(2) == bound
 }
 
 test "one five-star review ranks below hundreds of nearly perfect ones, in any company" {

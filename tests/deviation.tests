@@ -86,3 +86,21 @@ test "one item can't show it, so the weight's guess stands" {
   for stars in [1, 5] { shop.add("a", 0, stars, count: 500) }
   expect deviation(shop, "a").to_fixed(2) == "0.63"
 }
+
+test "with one trial each, the deviation is the weight's guess, or else the family's figure" {
+  var trials = Shop.new(pass_fail)
+  for item in 0..100 { trials.add("thin", item, item % 2) }
+  expect trials.prior("thin") is some(thin) and thin.average == 0.5 and thin.weight == 10
+  for row in trials.ranking("thin") {
+    expect F64(row.summary.score).to_fixed(4) == if row.item % 2 == 1 { "0.5455" } else { "0.4545" }
+  }
+
+  expect deviation(trials, "thin").to_fixed(4) == "0.1515"
+
+  for group in ["a", "b"] {
+    for item in 0..100 { trials.add(group, item, item % 2, count: 1000) }
+  }
+
+  for group in ["a", "b", "thin"] { trials.place(group, "home") }
+  expect deviation(trials, "thin").to_fixed(2) == "0.50"
+}

@@ -30,6 +30,22 @@ test "it does more beside fewer groups, as the README says" {
   expect trials.summary("new", 0) is some(lucky) and F64(lucky.score).to_fixed(3) == score
 }
 
+test "a lucky trial in a group of its own tops one proven group, and tops two only by score" {
+  var trials = Shop.new(pass_fail)
+  stock_proven_five(edit trials, "a")
+  trials.add("new", 0, 1)
+  for group in ["a", "new"] { trials.place(group, "home") }
+  expect trials.family_prior("home") is some(home) and F64(home.average).to_fixed(2) == "0.19"
+  expect trials.summary("new", 0) is some(lucky) and F64(lucky.score).to_fixed(2) == "0.37"
+  for by in ratings.Order.all { expect trials.family_ranking("home", by)[0].group == "new" }
+
+  stock_proven_five(edit trials, "b")
+  trials.place("b", "home")
+  expect trials.summary("new", 0) is some(lucky) and F64(lucky.score).to_fixed(2) == "0.03"
+  expect trials.family_ranking("home", by: :score)[0].group == "new"
+  expect trials.family_ranking("home").last()?.group == "new"
+}
+
 test "one one-star vote in a new group doesn't upset its family" {
   var shop = Shop.new(five_stars)
   for group in ["a", "b", "c", "d", "e"] { stock_loved_five(edit shop, group) }

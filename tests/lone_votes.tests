@@ -57,6 +57,21 @@ test "it takes three proven items to put a lone pass down to luck, as the README
     and F64(lucky.score).is_near(score, score / 20.0)
 }
 
+test "a newcomer's vote counts for little either way, and leaves no trace once it's withdrawn" {
+  var trials = Shop.new(pass_fail)
+  stock_proven_five(edit trials, "ads")
+  before = trials.ranking("ads")
+  trials.add("ads", newcomer, 1)
+  expect trials.summary("ads", newcomer) is some(lucky) and F64(lucky.score).to_fixed(4) == "0.0109"
+
+  trials.change("ads", newcomer, from: 1, to: 0)
+  unlucky = trials.summary("ads", newcomer) else panic("it has a vote")
+  expect F64(unlucky.score).to_fixed(4) == "0.0100" and unlucky.lower_bound == 0
+
+  trials.withdraw("ads", newcomer, 0)
+  expect trials.ranking("ads") == before
+}
+
 test "one one-star vote hardly moves a loved group's average" {
   var shop = Shop.new(five_stars)
   stock_loved_five(edit shop, "kettles")

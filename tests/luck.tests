@@ -2,6 +2,7 @@
 
 import random
 import ratings { Ratings, five_stars, pass_fail }
+import ./shops { Shop, stock_liked }
 
 test "among thousands of tiny samples, the top of the list is truly good" {
   scale = each(pass_fail, five_stars)
@@ -22,4 +23,13 @@ test "among thousands of tiny samples, the top of the list is truly good" {
   for by in ratings.Order.all {
     for row in all.ranking(0, by)[..10] { expect rates[row.item] > usual }
   }
+}
+
+test "a standout starts slowly among very many items that are alike, but not among a few" {
+  (others, passes, score) =
+    each((1000, 10, "0.01"), (1000, 20, "0.50"), (1000, 100, "0.90"), (5, 10, "0.92"))
+  var trials = Shop.new(pass_fail)
+  for item in 1..=others { stock_liked(edit trials, "ads", item, 100, 10_000) }
+  trials.add("ads", 0, 1, passes)
+  expect trials.summary("ads", 0) is some(standout) and F64(standout.score).to_fixed(2) == score
 }
