@@ -11,6 +11,7 @@ import ./core/divided { has_two_camps }
 import ./core/family as families
 import ./core/group as groups
 import ./core/leaning { lean, newcomer }
+import ./core/lone_group { learn }
 import ./core/mixing
 import ./core/placements { Placements }
 import ./core/prior as priors
@@ -266,8 +267,7 @@ pub fn Ratings.family_prior(self, family: Group) -> FamilyPrior? {
   spec names = @voted_groups_in(family)
   prove every cohorts in voted {
     every group in names {
-      if @by_group[group].cohorts.in_order() returns ours
-          and priors.learn(cohorts, @scale) returns own {
+      if @by_group[group].cohorts.in_order() returns ours and learn(cohorts, @scale) returns own {
         if identical(ours, cohorts) { @prior_alone(group)?.average == own.average }
       }
     }

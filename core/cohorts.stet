@@ -43,6 +43,15 @@ pub spec fn Cohort.reaches(self, units: Int) -> Bool {
   @items * @votes_each > 0 and not @is_below(units)
 }
 
+// Whether every vote gave the same rating. Every weight fits such a group perfectly.
+pub fn is_unanimous(cohorts: [Cohort]) -> Bool {
+  votes = cohorts.sum(cohort => cohort.votes())
+  level = cohorts.sum(cohort => cohort.points) / votes
+  cohorts.all(cohort => {
+    cohort.points == level * cohort.votes() and cohort.squares == i128(level) * cohort.points
+  })
+}
+
 pub type Cohorts { by_votes: Map<Int, Cohort> }
   claim every votes, cohort in @by_votes {
     0 < votes <= max_votes and cohort.votes_each == votes and cohort != Cohort { votes_each: votes }

@@ -1,18 +1,16 @@
 // Learns a family's average, and how much its groups really differ.
 //
-// The model is that of prior.stet with one more level: groups' true averages scatter around the
+// The model is that of fit.stet with one more level: groups' true averages scatter around the
 // family's. So there are two weights, one for items and one for groups. They're fitted together,
 // since in groups of one item only their joint effect can be seen.
 
 import ./batch { Batch, batches_of }
-import ./cohorts { Cohort }
-import ./prior {
-  Fit, default_weight, deviation_in, fit_with, is_unanimous, learn, noise_in, precision, score_at,
-  surprise, weight_of,
-}
+import ./cohorts { Cohort, is_unanimous }
+import ./fit { Fit, deviation_in, fit_with, noise_in, precision }
+import ./lone_group { learn }
 import ./scale { Scale }
-import ./score { Score, Weight, is_on_scale }
-import ./search { Candidate, likeliest }
+import ./score { Score, Weight, is_on_scale, score_at, weight_of }
+import ./search { Candidate, default_weight, likeliest, surprise }
 import ./tempering { tempered_family }
 
 // A group counts for at most this many items in the estimates of how votes and items scatter.

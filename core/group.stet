@@ -1,7 +1,8 @@
 // The items that are compared with each other, and their votes.
 
 import ./cohorts { Cohorts, Sum, same_totals_same_cohorts, term }
-import ./prior { Prior, learn }
+import ./lone_group { learn }
+import ./prior { Prior }
 import ./scale { Scale }
 import ./score { average, rounds_below, step }
 import ./tally { Tally, Votes, max_votes, same_counts_same_tally }

@@ -1,14 +1,14 @@
 // What a group learns when it has a family to lean on, as well as its own votes.
 
 import ./batch { Batch, batches_of }
-import ./cohorts { Cohort }
+import ./cohorts { Cohort, is_unanimous }
 import ./family { FamilyPrior }
-import ./prior {
-  Noise, Prior, deviation_in, fit_with, is_unanimous, learn, likeliest_weight, noise_in, score_at,
-  surprise, weight_of,
-}
+import ./fit { Noise, deviation_in, fit_with, likeliest_weight, noise_in }
+import ./lone_group { learn }
+import ./prior { Prior }
 import ./scale { Scale }
-import ./score { is_on_scale, lucky_votes }
+import ./score { is_on_scale, lucky_votes, score_at, weight_of }
+import ./search { surprise }
 import ./tempering { tempered }
 
 // How many votes the family counts for in a group's estimate of how votes scatter. On their own, a

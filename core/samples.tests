@@ -2,7 +2,8 @@
 
 import random
 import ./cohorts { Cohorts }
-import ./prior { Prior, learn }
+import ./lone_group { learn }
+import ./prior { Prior }
 import ./scale { Scale }
 import ./tally { Tally }
 

@@ -28,6 +28,17 @@ pub fn is_on_scale(score: Score, scale: Scale) -> Bool {
   scale.worst * step <= score.units <= scale.best * step
 }
 
+// The nearest Score to this many steps above the worst rating.
+pub fn score_at(steps: F64, scale: Scale) -> Score {
+  units = (steps * F64(step)).round().to_int_clamped(0, scale.span() * step)
+  Score.units(scale.worst * step + units)
+}
+
+// The nearest Weight to this many votes.
+pub fn weight_of(votes: F64) -> Weight {
+  Weight.units((votes * F64(one_vote)).round().to_int_clamped(one_vote, max_weight * one_vote))
+}
+
 // The plain average of an item's votes, rounded to the nearest unit.
 pub fn average(tally: Tally) -> Score {
   require tally.votes > 0

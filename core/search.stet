@@ -2,6 +2,11 @@
 
 import ./score { max_weight }
 
+// The weight that's assumed where the votes can't tell, as in a group of one item. It's a weak
+// guess, which is taken to be off by a factor of e² either way.
+pub const default_weight = 10.0
+const log_weight_deviation = 2.0
+
 // The search starts with two weights for each power of ten. With one for each, it can miss a dip
 // that's next to another.
 const first_stride = 10.0.sqrt()
@@ -14,6 +19,11 @@ const refinements = 9
 
 // A misfit is minus twice the log of how likely a weight is, give or take a constant.
 pub data Candidate { weight: F64, misfit: F64 }
+
+// A weight's misfit before any votes are seen.
+pub fn surprise(weight: F64) -> F64 {
+  ((weight / default_weight).ln() / log_weight_deviation).powi(2)
+}
 
 // The likeliest weight from 10 to the `lowest_power` up to `max_weight`.
 //

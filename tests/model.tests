@@ -141,7 +141,8 @@ fn drawn_group(seed: Int) -> (Ratings<Int, Int>, List<Sample>) {
     all.add(0, item, if rng.chance(0.8) { scale.best } else { scale.worst }, rng.between(1, 11))
   }
 
-  // Groups in which every vote agrees have no likeliest weight, and core/prior.tests covers them.
+  // Groups in which every vote agrees have no likeliest weight, and core/lone_group.tests covers
+  // them.
   for rating in [scale.worst, scale.best] { all.add(0, 0, rating) }
   samples = List.filled_by(items + strays, item => sample_of(all, item))
   (all, samples)

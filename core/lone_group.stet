@@ -1,0 +1,44 @@
+// Learns a group's average, and how much its items really differ, from its own votes alone.
+
+import ./batch { batches_of }
+import ./cohorts { Cohort, is_unanimous }
+import ./fit { deviation_in, fit_with, likeliest_weight, noise_in }
+import ./prior { Prior }
+import ./scale { Scale }
+import ./score { is_on_scale, mean, score_at, step, weight_of }
+import ./search { default_weight, surprise }
+import ./tempering { tempered }
+
+pub fn learn(cohorts: [Cohort], scale: Scale) -> Prior {
+  require not cohorts.is_empty()
+
+  spec above_worst = result.average.units - scale.worst * step
+
+  claim is_on_scale(result.average, scale)
+  claim any cohort in cohorts { cohort.is_below(above_worst + 1) }
+  claim any cohort in cohorts { cohort.reaches(above_worst) }
+
+  batches = batches_of(cohorts)
+  calm = tempered(batches, scale)
+  calm_noise = noise_in(calm)
+  weight = if is_unanimous(cohorts) {
+    default_weight
+  } else {
+    likeliest_weight(calm, calm_noise, surprise)
+  }
+
+  fit = fit_with(weight, batches, noise_in(batches))
+
+  // Both are in range already, but for the rounding of floats. That could otherwise put the average
+  // of a group whose items all agree beyond every one of them.
+  means = cohorts.map(cohort => mean(cohort.points, cohort.votes(), scale))
+  lowest = means.min() else panic("there's a cohort")
+  highest = means.max() else panic("there's a cohort")
+  Prior {
+    average: score_at(fit.average, scale).clamp(lowest, highest),
+    weight: weight_of(weight),
+    vote_deviation: fit.variance.sqrt(),
+    evidence: fit.evidence,
+    seen_deviation: deviation_in(calm, weight, calm_noise),
+  }
+}
