@@ -10,7 +10,7 @@ pub data Batch {
   average: F64,
   scatter_within: F64,
   scatter_between: F64,
-  // What tempering cut from tiny samples, shared out over all votes. It's noise at any weight.
+  // What tempering cut from tiny samples, spread over all votes. It's noise at any weight.
   stray_variance: F64 = 0.0,
 }
 

@@ -11,7 +11,7 @@ import ./lone_group { learn }
 import ./scale { Scale }
 import ./score { Score, Weight, is_on_scale, score_at, weight_of }
 import ./search { Candidate, default_weight, likeliest, surprise }
-import ./tempering { tempered_family }
+import ./tempering { temper_family }
 
 // A group counts for at most this many items in the estimates of how votes and items scatter.
 // Otherwise one huge group would decide both for all of the others.
@@ -55,17 +55,17 @@ pub fn learn_family(groups: [List<Cohort>], scale: Scale) -> FamilyPrior {
   }
 
   batched = groups.map(cohorts => batches_of(cohorts))
-  calm = tempered_family(batched, batched.map(batches => share_of(batches)), scale)
+  tempered = temper_family(batched, batched.map(batches => influence_of(batches)), scale)
   (item_weight, weight) = if all_votes_agree(groups) {
     (default_weight, default_weight)
   } else {
-    likeliest_weights(calm)
+    likeliest_weights(tempered)
   }
 
   fit = pool_with(item_weight, batched).fit_with(weight)
   FamilyPrior {
     average: among_groups(score_at(fit.average, scale), groups, scale),
-    group_deviation: pool_with(item_weight, calm).group_deviation(weight),
+    group_deviation: pool_with(item_weight, tempered).group_deviation(weight),
     weight: weight_of(weight),
     item_weight: weight_of(item_weight),
     vote_deviation: fit.variance.sqrt(),
@@ -74,7 +74,7 @@ pub fn learn_family(groups: [List<Cohort>], scale: Scale) -> FamilyPrior {
     seen_item_deviation: if item_weight > 1.0 {
       none
     } else {
-      item_deviation_in(calm, item_weight)
+      item_deviation_in(tempered, item_weight)
     },
   }
 }
@@ -116,7 +116,7 @@ fn item_deviation_in(groups: [List<Batch>], item_weight: F64) -> F64? {
   var total = 0.0, items = 0.0
   for batches in groups {
     deviation = deviation_in(batches, item_weight, noise_in(batches)) else continue
-    counted = share_of(batches) * F64(batches.sum(batch => batch.items))
+    counted = influence_of(batches) * F64(batches.sum(batch => batch.items))
     total += counted * deviation.powi(2)
     items += counted
   }
@@ -154,18 +154,18 @@ fn pool_with(item_weight: F64, groups: [List<Batch>]) -> Pool {
       doubt -= F64(batch.items) * precision(batch, item_weight).ln()
     }
 
-    share = share_of(batches)
+    influence = influence_of(batches)
     pool.members.push(Member { average: fit.average, evidence: fit.evidence })
-    pool.scatter += share * noise.degrees_of_freedom * fit.variance
-    pool.degrees_of_freedom += share * noise.degrees_of_freedom
-    pool.doubt += share * doubt
+    pool.scatter += influence * noise.degrees_of_freedom * fit.variance
+    pool.degrees_of_freedom += influence * noise.degrees_of_freedom
+    pool.doubt += influence * doubt
   }
 
   pool
 }
 
 // How much of a group counts in the estimates of how votes and items scatter.
-fn share_of(batches: [Batch]) -> F64 {
+fn influence_of(batches: [Batch]) -> F64 {
   min(1.0, F64(max_items_per_group) / F64(batches.sum(batch => batch.items)))
 }
 
@@ -192,9 +192,9 @@ fn Pool.misfit(self, weight: F64) -> F64 {
 fn Pool.fit_with(self, weight: F64) -> Fit {
   var evidence = 0.0, weighted_sum = 0.0
   for member in @members {
-    share = member.precision(weight)
-    evidence += share
-    weighted_sum += share * member.average
+    worth = member.precision(weight)
+    evidence += worth
+    weighted_sum += worth * member.average
   }
 
   average = weighted_sum / evidence

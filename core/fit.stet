@@ -41,9 +41,9 @@ pub data Fit { average: F64, variance: F64, evidence: F64 }
 pub fn fit_with(weight: F64, batches: [Batch], noise: Noise) -> Fit {
   var evidence = 0.0, weighted_sum = 0.0
   for batch in batches {
-    share = F64(batch.items) * precision(batch, weight)
-    evidence += share
-    weighted_sum += share * batch.average
+    worth = F64(batch.items) * precision(batch, weight)
+    evidence += worth
+    weighted_sum += worth * batch.average
   }
 
   average = weighted_sum / evidence

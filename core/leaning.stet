@@ -9,7 +9,7 @@ import ./prior { Prior }
 import ./scale { Scale }
 import ./score { is_on_scale, lucky_votes, score_at, weight_of }
 import ./search { surprise }
-import ./tempering { tempered }
+import ./tempering { temper }
 
 // How many votes the family counts for in a group's estimate of how votes scatter. On their own, a
 // few that happen to agree would look certain, and make every difference between items look real.
@@ -37,29 +37,29 @@ pub fn lean(cohorts: [Cohort], family: FamilyPrior, scale: Scale) -> Prior {
 
   // The family has shown what's usual for items, so here one is enough to compare tiny samples
   // with.
-  calm = tempered(batches, scale, fewest: 1)
-  (calm_noise, _) = steadied_noise(calm, family)
+  tempered = temper(batches, scale, fewest: 1)
+  (tempered_noise, _) = steadied_noise(tempered, family)
   weight = if is_unanimous(cohorts) {
     F64(family.item_weight)
   } else {
-    likeliest_weight(calm, calm_noise, tried => surprise_in(family, tried))
+    likeliest_weight(tempered, tempered_noise, tried => surprise_in(family, tried))
   }
 
   fit = fit_with(weight, batches, noise)
   gap = F64(family.average) - F64(scale.worst) - fit.average
 
   // `variance` misses a stray vote that's its item's only one, which the fit's doesn't.
-  widest = max(variance, fit_with(weight, calm, calm_noise).variance)
-  share = family_share(gap, fit.evidence, widest, family)
+  widest = max(variance, fit_with(weight, tempered, tempered_noise).variance)
+  closed = part_closed(gap, fit.evidence, widest, family)
 
   // The new weight shifts the average too, and that may not take it away from the family's.
-  average = score_at(fit.average + share * gap, scale)
+  average = score_at(fit.average + closed * gap, scale)
   Prior {
     average: average.clamp(min(alone.average, family.average), max(alone.average, family.average)),
     weight: weight_of(weight),
     vote_deviation: variance.sqrt(),
-    evidence: 1.0 / ((1.0 - share) / fit.evidence + share.powi(2) / family.evidence),
-    seen_deviation: deviation_in(calm, weight, calm_noise) else family.seen_item_deviation,
+    evidence: 1.0 / ((1.0 - closed) / fit.evidence + closed.powi(2) / family.evidence),
+    seen_deviation: deviation_in(tempered, weight, tempered_noise) else family.seen_item_deviation,
   }
 }
 
@@ -84,13 +84,13 @@ fn surprise_in(family: FamilyPrior, weight: F64) -> F64 {
   min((weight / F64(family.item_weight)).ln().powi(2), telling_errors.powi(2) + surprise(weight))
 }
 
-// The share of the gap up to the family's average that's closed, for a group whose own average is
+// The part of the gap up to the family's average that's closed, for a group whose own average is
 // worth `evidence` votes.
 //
 // Thousands of groups that are alike give the family a weight that would swamp the one that isn't.
-// So the share falls away once the gap is too wide for chance, but for what a few votes could
+// So that part falls away once the gap is too wide for chance, but for what a few votes could
 // explain.
-fn family_share(gap: F64, evidence: F64, variance: F64, family: FamilyPrior) -> F64 {
+fn part_closed(gap: F64, evidence: F64, variance: F64, family: FamilyPrior) -> F64 {
   learned = F64(family.weight) / (F64(family.weight) + evidence)
   by_chance = telling_errors.powi(2) * max(variance, family.vote_deviation.powi(2)) / evidence
   if gap.powi(2) <= by_chance { return learned }

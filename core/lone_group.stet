@@ -7,7 +7,7 @@ import ./prior { Prior }
 import ./scale { Scale }
 import ./score { is_on_scale, mean, score_at, step, weight_of }
 import ./search { default_weight, surprise }
-import ./tempering { tempered }
+import ./tempering { temper }
 
 pub fn learn(cohorts: [Cohort], scale: Scale) -> Prior {
   require not cohorts.is_empty()
@@ -19,12 +19,12 @@ pub fn learn(cohorts: [Cohort], scale: Scale) -> Prior {
   claim any cohort in cohorts { cohort.reaches(above_worst) }
 
   batches = batches_of(cohorts)
-  calm = tempered(batches, scale)
-  calm_noise = noise_in(calm)
+  tempered = temper(batches, scale)
+  tempered_noise = noise_in(tempered)
   weight = if is_unanimous(cohorts) {
     default_weight
   } else {
-    likeliest_weight(calm, calm_noise, surprise)
+    likeliest_weight(tempered, tempered_noise, surprise)
   }
 
   fit = fit_with(weight, batches, noise_in(batches))
@@ -39,6 +39,6 @@ pub fn learn(cohorts: [Cohort], scale: Scale) -> Prior {
     weight: weight_of(weight),
     vote_deviation: fit.variance.sqrt(),
     evidence: fit.evidence,
-    seen_deviation: deviation_in(calm, weight, calm_noise),
+    seen_deviation: deviation_in(tempered, weight, tempered_noise),
   }
 }

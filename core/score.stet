@@ -103,7 +103,7 @@ pub fn adjusted(own: Score, votes: Int, group: Score, weight: Weight, scale: Sca
   }
 }
 
-// The share of the gap between the two averages that the group's weight closes.
+// The part of the gap between the two averages that the group's weight closes.
 fn pull(gap: Int, votes: Int, weight: Weight) -> Int {
   require gap >= 0, 1 <= votes <= max_votes
 

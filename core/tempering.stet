@@ -4,8 +4,9 @@
 // lone pass is ten standard deviations out, and the fit would drop the weight to explain it.
 //
 // So before a weight is chosen, the tiny samples of each size are compared with the items that have
-// more votes. If their votes lie further out than chance allows, they're all drawn in. That keeps
-// how well a sample's votes agree with each other, which is the real sign that items differ.
+// more votes. If their votes lie further out than chance allows, they're all tempered, which moves
+// them toward those items. That keeps how well a sample's votes agree with each other, which is the
+// real sign that items differ.
 
 import ./batch { Batch }
 import ./scale { Scale }
@@ -26,34 +27,34 @@ const fewest_items = 3
 const max_votes_per_item = 30
 
 // The batches that a group's weight is chosen from.
-pub fn tempered(batches: [Batch], scale: Scale, fewest: Int = fewest_items) -> List<Batch> {
+pub fn temper(batches: [Batch], scale: Scale, fewest: Int = fewest_items) -> List<Batch> {
   var census = Census.new()
   for batch in batches { census.add(batch, batch.votes_each) }
   tempering = census.tempering(scale, fewest)
   batches.map(batch => tempering.apply(batch, batch.votes_each))
 }
 
-// The batches that a family's weights are chosen from. `shares` says how much each group counts
+// The batches that a family's weights are chosen from. `influences` says how much each group counts
 // for.
 //
 // Items are compared within their group, and then across the family, for the groups that have none
 // to compare with. Last, a group with few votes in all is a tiny sample among the groups.
-pub fn tempered_family(groups: [List<Batch>], shares: [F64], scale: Scale) -> List<List<Batch>> {
-  within = groups.map(batches => tempered(batches, scale))
-  across = tempered_together(within, shares, scale, (batch, _) => batch.votes_each)
-  tempered_together(across, shares, scale, (_, group_votes) => group_votes)
+pub fn temper_family(groups: [List<Batch>], influences: [F64], scale: Scale) -> List<List<Batch>> {
+  within = groups.map(batches => temper(batches, scale))
+  across = temper_together(within, influences, scale, (batch, _) => batch.votes_each)
+  temper_together(across, influences, scale, (_, group_votes) => group_votes)
 }
 
-fn tempered_together(
+fn temper_together(
   groups: [List<Batch>],
-  shares: [F64],
+  influences: [F64],
   scale: Scale,
   size_of: fn(Batch, Int) -> Int,
 ) -> List<List<Batch>> {
   var census = Census.new()
   for at, batches in groups {
     votes = batches.sum(batch => batch.votes())
-    for batch in batches { census.add(batch, size_of(batch, votes), shares[at]) }
+    for batch in batches { census.add(batch, size_of(batch, votes), influences[at]) }
   }
 
   tempering = census.tempering(scale, fewest_items)
@@ -70,8 +71,8 @@ fn Census.new() -> Census {
   Census { tiny: [Pile {}; lucky_votes], larger: Pile {}, votes: 0.0 }
 }
 
-fn Census.add(edit self, batch: Batch, size: Int, share: F64 = 1.0) {
-  counted = share * min(1.0, F64(max_votes_per_item) / F64(batch.votes_each))
+fn Census.add(edit self, batch: Batch, size: Int, influence: F64 = 1.0) {
+  counted = influence * min(1.0, F64(max_votes_per_item) / F64(batch.votes_each))
   pile = Pile {
     items: batch.items,
     votes: counted * F64(batch.votes()),
@@ -94,7 +95,7 @@ fn Census.tempering(self, scale: Scale, fewest: Int) -> Tempering {
       variance = usual.scatter / usual.votes + scatter / @votes
       limit = variance * (pile.votes + standard_errors * (2.0 * pile.votes).sqrt())
       if scatter > limit {
-        cuts[at] = Cut { toward: usual.average, share: 1.0 - limit / scatter }
+        cuts[at] = Cut { toward: usual.average, fraction: 1.0 - limit / scatter }
         excess += scatter - limit
       }
     }
@@ -105,7 +106,7 @@ fn Census.tempering(self, scale: Scale, fewest: Int) -> Tempering {
 
   most = max_stray_votes * F64(scale.span()).powi(2)
   if excess > most {
-    for edit cut in cuts { cut.share *= most / excess }
+    for edit cut in cuts { cut.fraction *= most / excess }
   }
 
   Tempering { cuts, stray_variance: min(excess, most) / @votes }
@@ -126,12 +127,12 @@ fn Tempering.apply(self, batch: Batch, size: Int) -> Batch {
   }
 }
 
-// Draws votes in toward a level, so that they lose a share of their scatter around it.
-type Cut { toward: F64 = 0.0, share: F64 = 0.0 }
+// Moves votes toward a level, so that they lose a fraction of their scatter around it.
+type Cut { toward: F64 = 0.0, fraction: F64 = 0.0 }
 
-fn Cut.moved(self, average: F64) -> F64 { @toward + (1.0 - @share).sqrt() * (average - @toward) }
+fn Cut.moved(self, average: F64) -> F64 { @toward + (1.0 - @fraction).sqrt() * (average - @toward) }
 
-fn Cut.left_of(self, scatter: F64) -> F64 { (1.0 - @share) * scatter }
+fn Cut.left_of(self, scatter: F64) -> F64 { (1.0 - @fraction) * scatter }
 
 // Some items' votes. `scatter` is the sum of their squared distances from `average`.
 type Pile { items: Int = 0, votes: F64 = 0.0, average: F64 = 0.0, scatter: F64 = 0.0 }

@@ -4,21 +4,21 @@ import random
 import ratings { Scale, Score, Summary, five_stars, pass_fail }
 import ./shops { Shop }
 
-// Each vote is `usual`, but for a `share` of them that are `other`.
-pub data Crowd { scale: Scale, usual: Int, other: Int, share: F64 }
+// Each vote is `usual`, or with a chance of `other_rate`, `other`.
+pub data Crowd { scale: Scale, usual: Int, other: Int, other_rate: F64 }
 
 pub fn drawn_crowd(edit rng: random.Rng) -> Crowd {
   scale = [pass_fail, five_stars, Scale { worst: -50, best: 50 }][rng.below(3)]
   low = rng.between(scale.worst, scale.best - 1)
   (usual, other) = if rng.chance(0.5) { (low, low + 1) } else { (low + 1, low) }
-  Crowd { scale, usual, other, share: [0.0, 0.00001, 0.001, 0.01, 0.2, 0.5][rng.below(6)] }
+  Crowd { scale, usual, other, other_rate: [0.0, 0.00001, 0.001, 0.01, 0.2, 0.5][rng.below(6)] }
 }
 
 // Adds items, numbered up from 0, that each have from 10,000 to a billion votes.
 pub fn Crowd.add_proven(self, edit rng: random.Rng, edit shop: Shop, group: Text, items: Int) {
   for item in 0..items {
     votes = 10.pow(rng.between(4, 9))
-    others = (@share * F64(votes)).to_int() else panic("it's small")
+    others = (@other_rate * F64(votes)).to_int() else panic("it's small")
     shop.add(group, item, @usual, votes - others)
     shop.add(group, item, @other, others)
   }
@@ -35,7 +35,7 @@ pub fn Crowd.add_thin(
 ) {
   for item in -items..0 {
     for _ in 0..rng.between(1, most) {
-      shop.add(group, item, if rng.chance(@share) { @other } else { @usual })
+      shop.add(group, item, if rng.chance(@other_rate) { @other } else { @usual })
     }
   }
 }
@@ -49,6 +49,6 @@ pub fn Crowd.is_recognized(self, item: Summary) -> Bool {
 
 // Whether a score is within a fiftieth of the scale of the items' true quality.
 pub fn Crowd.is_near(self, score: Score) -> Bool {
-  quality = F64(@usual) + @share * F64(@other - @usual)
+  quality = F64(@usual) + @other_rate * F64(@other - @usual)
   F64(score).is_near(quality, F64(@scale.span()) / 50.0)
 }

@@ -2,7 +2,7 @@
 
 import random
 import ratings { Ratings, Scale, five_stars, pass_fail }
-import ./samples { Entry, Sample, drawn_in, drawn_in_alone, total }
+import ./samples { Entry, Sample, temper, temper_alone, total }
 
 // What a Sample is for votes, for some averages that each have their own variance, as a multiple of
 // a vote's.
@@ -14,10 +14,12 @@ test "a family's two weights are the likeliest, and the rest follows from them" 
   (alone, placed, groups) = drawn_family(seed: each(0..30))
   family = placed.family_prior(0) else panic("it has votes")
   (for_items, for_groups) = (F64(family.item_weight), F64(family.weight))
-  calm = drawn_in_family(groups, placed.scale.span())
-  misfit = family_fitted(calm, for_items, for_groups).misfit
+  tempered = temper_family(groups, placed.scale.span())
+  misfit = family_fitted(tempered, for_items, for_groups).misfit
   for a in rivals(for_items) {
-    for b in rivals(for_groups) { expect misfit <= family_fitted(calm, a, b).misfit + 0.001 }
+    for b in rivals(for_groups) {
+      expect misfit <= family_fitted(tempered, a, b).misfit + 0.001
+    }
   }
 
   fit = family_fitted(groups, for_items, for_groups)
@@ -37,22 +39,22 @@ test "a placed group's weight and average are as NOTES.md describes them" {
     expect prior.vote_deviation.powi(2).is_near(variance, 1e-9)
 
     (weight, guess) = (F64(prior.weight), F64(family.item_weight))
-    calm = drawn_in_alone(samples, placed.scale.span(), fewest: 1)
-    misfit = group_misfit(calm, usual_variance, weight, guess)
+    tempered = temper_alone(samples, placed.scale.span(), fewest: 1)
+    misfit = group_misfit(tempered, usual_variance, weight, guess)
     for rival in rivals(weight) {
-      expect misfit <= group_misfit(calm, usual_variance, rival, guess) + 0.001
+      expect misfit <= group_misfit(tempered, usual_variance, rival, guess) + 0.001
     }
 
     own = blend_items(samples, weight)
     gap = usual - own.average
-    widest = max(max(variance, usual_variance), fitted_variance(calm, usual_variance, weight))
+    widest = max(max(variance, usual_variance), fitted_variance(tempered, usual_variance, weight))
     errors = gap.abs() / (widest / own.evidence).sqrt()
     most = max(16.0 / errors.powi(2), (if gap < 0.0 { 10.0 } else { 1.0 }) / own.evidence)
-    share = min(F64(family.weight) / (F64(family.weight) + own.evidence), most)
+    closed = min(F64(family.weight) / (F64(family.weight) + own.evidence), most)
     ends = [average_of(alone, group), usual].sorted()
-    expect F64(prior.average).is_near((own.average + share * gap).clamp(ends[0], ends[1]), 1e-4)
+    expect F64(prior.average).is_near((own.average + closed * gap).clamp(ends[0], ends[1]), 1e-4)
 
-    doubt = (1.0 - share) / own.evidence + share * share / family.evidence
+    doubt = (1.0 - closed) / own.evidence + closed * closed / family.evidence
     expect (prior.evidence * doubt).is_near(1.0, 0.001)
   }
 }
@@ -66,21 +68,21 @@ fn rivals(weight: F64) -> List<F64> {
   nearby + List.filled_by(8, power => 10.0.powi(power))
 }
 
-// Items are drawn in within their groups and then across the family, and last, whole groups are.
-fn drawn_in_family(groups: [List<Sample>], span: Int) -> List<List<Sample>> {
-  var calm = groups.map(samples => drawn_in_alone(samples, span))
+// Items are tempered within their groups and then across the family, and last, whole groups are.
+fn temper_family(groups: [List<Sample>], span: Int) -> List<List<Sample>> {
+  var tempered = groups.map(samples => temper_alone(samples, span))
   for is_by_group in [false, true] {
-    entries = calm.flat_map(samples => samples.map(sample => Entry {
+    entries = tempered.flat_map(samples => samples.map(sample => Entry {
       sample,
       size: if is_by_group { total(samples, other => other.votes) } else { sample.votes },
-      share: min(1.0, 30.0 / F64(samples.size)),
+      influence: min(1.0, 30.0 / F64(samples.size)),
     }))
 
-    var rest = drawn_in(entries, span)
-    for edit samples in reverse calm { samples = rest.split_off(rest.size - samples.size) }
+    var rest = temper(entries, span)
+    for edit samples in reverse tempered { samples = rest.split_off(rest.size - samples.size) }
   }
 
-  calm
+  tempered
 }
 
 // Restricted maximum likelihood for items within groups, with a weak guess that each weight is 10.
@@ -89,10 +91,10 @@ fn family_fitted(groups: [List<Sample>], for_items: F64, for_groups: F64) -> Fam
   whole = blend(blends.map(own => (own.average, 1.0 / own.evidence + 1.0 / for_groups)))
   var scatter = whole.scatter, freedom = F64(groups.size - 1), logs = whole.log_determinant
   for at, samples in groups {
-    share = min(1.0, 30.0 / F64(samples.size))
-    scatter += share * (counted(samples) * vote_variance(samples) + blends[at].scatter)
-    freedom += share * (counted(samples) + F64(samples.size - 1))
-    logs += share * blends[at].log_determinant
+    influence = min(1.0, 30.0 / F64(samples.size))
+    scatter += influence * (counted(samples) * vote_variance(samples) + blends[at].scatter)
+    freedom += influence * (counted(samples) + F64(samples.size - 1))
+    logs += influence * blends[at].log_determinant
   }
 
   variance = scatter / freedom
@@ -161,11 +163,11 @@ fn drawn_family(seed: Int) -> (Ratings<Int, Int>, Ratings<Int, Int>, List<List<S
       liked = (F64(votes) * rate).round().to_int() else panic("it's small")
       alone.add(group, item, scale.best, liked)
       alone.add(group, item, scale.worst, votes - liked)
-      share = F64(liked) / F64(votes)
+      liked_rate = F64(liked) / F64(votes)
       Sample {
         votes: F64(votes),
-        average: F64(scale.worst) + share * span,
-        scatter: F64(votes) * share * (1.0 - share) * span * span,
+        average: F64(scale.worst) + liked_rate * span,
+        scatter: F64(votes) * liked_rate * (1.0 - liked_rate) * span * span,
       }
     })
   })

@@ -2,7 +2,7 @@
 
 import random
 import ratings { Ratings, Scale, five_stars, pass_fail }
-import ./samples { Sample, drawn_in_alone }
+import ./samples { Sample, temper_alone }
 
 data Fit { average: F64, variance: F64, evidence: F64, misfit: F64 }
 
@@ -11,9 +11,9 @@ test "a group's weight is the likeliest one, and the rest follows from it" {
   prior = all.prior(0) else panic("the group has votes")
   weight = F64(prior.weight)
   rivals = List.filled_by(16, power => 10.0.powi(power)) + [weight / 1.004, weight * 1.004]
-  calm = drawn_in_alone(samples, all.scale.span())
+  tempered = temper_alone(samples, all.scale.span())
   for rival in rivals.filter(other => other >= 1.0) {
-    expect fitted(calm, weight).misfit <= fitted(calm, rival).misfit
+    expect fitted(tempered, weight).misfit <= fitted(tempered, rival).misfit
   }
 
   // The weight is reported to three places, so the true fit is between these.
@@ -39,11 +39,11 @@ test "no weight is likelier, even where two kinds of item call for different one
     if item < varied { continue }
 
     prior = all.prior(0) else panic("the group has votes")
-    calm = drawn_in_alone(samples, span: 1)
-    misfit = fitted(calm, F64(prior.weight)).misfit
+    tempered = temper_alone(samples, span: 1)
+    misfit = fitted(tempered, F64(prior.weight)).misfit
 
     // The weight is only found to about 0.1%, so a rival that's next to it may be a hair better.
-    for rival in rivals { expect misfit <= fitted(calm, rival).misfit + 0.001 }
+    for rival in rivals { expect misfit <= fitted(tempered, rival).misfit + 0.001 }
   }
 }
 
