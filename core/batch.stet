@@ -1,6 +1,7 @@
 // A cohort as learning reads it. A search reads each one many times, so it's put in floats once.
 
 import ./cohorts { Cohort }
+import ./fit { Averages }
 
 // The items that have the same number of votes.
 pub data Batch {
@@ -26,7 +27,12 @@ pub fn batches_of(cohorts: [Cohort]) -> List<Batch> {
 
 pub fn Batch.votes(self) -> Int { @items * @votes_each }
 
-// The sum of the squared distances from each item's average to `level`.
-pub fn Batch.scatter_around(self, level: F64) -> F64 {
-  @scatter_between + F64(@items) * (@average - level).powi(2)
+pub Batch is Averages {
+  inline fn count(self) -> F64 { F64(@items) }
+  inline fn votes_behind(self) -> F64 { F64(@votes_each) }
+  inline fn mean(self) -> F64 { @average }
+
+  inline fn scatter_around(self, level: F64) -> F64 {
+    @scatter_between + F64(@items) * (@average - level).powi(2)
+  }
 }

@@ -6,7 +6,7 @@
 
 import ./batch { Batch, batches_of }
 import ./cohorts { Cohort, is_unanimous }
-import ./fit { Fit, deviation_in, fit_with, noise_in, precision }
+import ./fit { Averages, Fit, Noise, deviation_in, doubt, fit_with, noise_in, precision }
 import ./lone_group { learn }
 import ./scale { Scale }
 import ./score { Score, Weight, is_on_scale, score_at, weight_of }
@@ -62,7 +62,7 @@ pub fn learn_family(groups: [List<Cohort>], scale: Scale) -> FamilyPrior {
     likeliest_weights(tempered)
   }
 
-  fit = pool_with(item_weight, batched).fit_with(weight)
+  fit = pool_with(item_weight, batched).fit(weight)
   FamilyPrior {
     average: among_groups(score_at(fit.average, scale), groups, scale),
     group_deviation: pool_with(item_weight, tempered).group_deviation(weight),
@@ -133,32 +133,33 @@ fn level_of(cohorts: [Cohort]) -> Int { cohorts[0].points / cohorts[0].votes() }
 
 // What the groups show once the items' weight is settled, which is the part of a fit that doesn't
 // depend on the groups' weight.
-type Pool { members: List<Member>, scatter: F64, degrees_of_freedom: F64, doubt: F64 }
+type Pool { members: List<Member>, noise: Noise, doubt: F64 }
 
 // A group's average, in steps above the worst rating, and how many votes that's worth.
 type Member { average: F64, evidence: F64 }
 
+Member is Averages {
+  inline fn count(self) -> F64 { 1.0 }
+  inline fn votes_behind(self) -> F64 { @evidence }
+  inline fn mean(self) -> F64 { @average }
+  inline fn scatter_around(self, level: F64) -> F64 { (@average - level).powi(2) }
+}
+
 fn pool_with(item_weight: F64, groups: [List<Batch>]) -> Pool {
   var pool = Pool {
     members: [],
-    scatter: 0.0,
-    degrees_of_freedom: F64(groups.size - 1),
+    noise: Noise { scatter_within: 0.0, degrees_of_freedom: F64(groups.size - 1) },
     doubt: 0.0,
   }
 
   for batches in groups {
     noise = noise_in(batches)
     fit = fit_with(item_weight, batches, noise)
-    var doubt = fit.evidence.ln()
-    for batch in batches {
-      doubt -= F64(batch.items) * precision(batch, item_weight).ln()
-    }
-
     influence = influence_of(batches)
     pool.members.push(Member { average: fit.average, evidence: fit.evidence })
-    pool.scatter += influence * noise.degrees_of_freedom * fit.variance
-    pool.degrees_of_freedom += influence * noise.degrees_of_freedom
-    pool.doubt += influence * doubt
+    pool.noise.scatter_within += influence * noise.degrees_of_freedom * fit.variance
+    pool.noise.degrees_of_freedom += influence * noise.degrees_of_freedom
+    pool.doubt += influence * doubt(item_weight, batches, fit)
   }
 
   pool
@@ -174,47 +175,26 @@ fn Pool.likeliest(self) -> Candidate {
 }
 
 fn Pool.misfit(self, weight: F64) -> F64 {
-  fit = @fit_with(weight)
-  var total = @degrees_of_freedom * fit.variance.ln() + @doubt + fit.evidence.ln()
+  fit = @fit(weight)
+  var total = @noise.degrees_of_freedom * fit.variance.ln() + @doubt + fit.evidence.ln()
 
   // A log for each group would be most of the time that a family takes. A precision is at most
   // `max_weight`, so sixteen can share one without overflow.
   for chunk in @members.chunks(16) {
     var product = 1.0
-    for member in chunk { product *= member.precision(weight) }
+    for member in chunk { product *= precision(member, weight) }
     total -= product.ln()
   }
 
   total
 }
 
-// The family's average and the variance of a vote, as they'd be estimated at this weight.
-fn Pool.fit_with(self, weight: F64) -> Fit {
-  var evidence = 0.0, weighted_sum = 0.0
-  for member in @members {
-    worth = member.precision(weight)
-    evidence += worth
-    weighted_sum += worth * member.average
-  }
-
-  average = weighted_sum / evidence
-  var scatter = @scatter
-  for member in @members {
-    scatter += member.precision(weight) * (member.average - average).powi(2)
-  }
-
-  // A family of one vote has no degrees of freedom, and no scatter either.
-  variance = if @degrees_of_freedom == 0.0 { 0.0 } else { scatter / @degrees_of_freedom }
-  Fit { average, variance, evidence }
-}
-
-// The variance of a vote, divided by that of the group's average around the family's.
-fn Member.precision(self, weight: F64) -> F64 { @evidence * weight / (@evidence + weight) }
+fn Pool.fit(self, weight: F64) -> Fit { fit_with(weight, @members, @noise) }
 
 // How far a group's true average is expected to be from the family's, given its votes. That can't
 // be read from the weight, which says nothing where votes don't scatter at all.
 fn Pool.group_deviation(self, weight: F64) -> F64 {
-  fit = @fit_with(weight)
+  fit = @fit(weight)
   var total = 0.0
   for member in @members {
     both = member.evidence + weight

@@ -34,25 +34,39 @@ pub fn noise_in(batches: [Batch]) -> Noise {
   Noise { scatter_within, degrees_of_freedom: F64(degrees_of_freedom) }
 }
 
-// The group's average, in steps above the worst rating, and the variance of a vote, as they'd be
-// estimated if the weight were known.
+// What a fit compares: a Batch of a group's items, or one of a family's groups. It stands for
+// `count` averages that are each worth `votes_behind` votes. Write these methods `inline`, or a
+// build that isn't optimized, such as a caller's tests, takes twice as long to learn.
+pub trait Averages {
+  count(self) -> F64
+  votes_behind(self) -> F64
+
+  // Their own average, in steps above the worst rating.
+  mean(self) -> F64
+
+  // The sum of their squared distances from `level`.
+  scatter_around(self, level: F64) -> F64
+}
+
+// The overall average, in steps above the worst rating, and the variance of a vote, as they'd be
+// estimated if the weight were known. `evidence` is how many votes that average is worth.
 pub data Fit { average: F64, variance: F64, evidence: F64 }
 
-pub fn fit_with(weight: F64, batches: [Batch], noise: Noise) -> Fit {
+pub fn fit_with<Part: Averages>(weight: F64, parts: [Part], noise: Noise) -> Fit {
   var evidence = 0.0, weighted_sum = 0.0
-  for batch in batches {
-    worth = F64(batch.items) * precision(batch, weight)
+  for part in parts {
+    worth = part.count() * precision(part, weight)
     evidence += worth
-    weighted_sum += worth * batch.average
+    weighted_sum += worth * part.mean()
   }
 
   average = weighted_sum / evidence
   var scatter = noise.scatter_within
-  for batch in batches {
-    scatter += precision(batch, weight) * batch.scatter_around(average)
+  for part in parts {
+    scatter += precision(part, weight) * part.scatter_around(average)
   }
 
-  // A group of one vote has no degrees of freedom, and no scatter either.
+  // A single vote has no degrees of freedom, and no scatter either.
   variance = if noise.degrees_of_freedom == 0.0 { 0.0 } else { scatter / noise.degrees_of_freedom }
   Fit { average, variance, evidence }
 }
@@ -82,16 +96,22 @@ pub fn deviation_in(batches: [Batch], weight: F64, noise: Noise) -> F64? {
   variance.sqrt()
 }
 
-// The variance of a vote, divided by that of an item's average around the group's.
-pub fn precision(batch: Batch, weight: F64) -> F64 {
-  votes = F64(batch.votes_each)
+// The variance of a vote, divided by that of one of these averages around the overall one.
+pub inline fn precision<Part: Averages>(part: Part, weight: F64) -> F64 {
+  votes = part.votes_behind()
   votes * weight / (votes + weight)
 }
 
 // Minus twice the log of how likely this weight is, give or take a constant.
 fn misfit(weight: F64, batches: [Batch], noise: Noise) -> F64 {
   fit = fit_with(weight, batches, noise)
-  var total = noise.degrees_of_freedom * fit.variance.ln() + fit.evidence.ln()
+  doubt(weight, batches, fit, added_to: noise.degrees_of_freedom * fit.variance.ln())
+}
+
+// The part of a misfit that isn't about the variance of a vote: how loosely the weight lets the
+// averages scatter. Its terms are added to `added_to` one at a time, as part of one sum.
+pub fn doubt(weight: F64, batches: [Batch], fit: Fit, added_to: F64 = 0.0) -> F64 {
+  var total = added_to + fit.evidence.ln()
   for batch in batches { total -= F64(batch.items) * precision(batch, weight).ln() }
   total
 }
