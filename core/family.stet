@@ -4,18 +4,14 @@
 // family's. So there are two weights, one for items and one for groups. They're fitted together,
 // since in groups of one item only their joint effect can be seen.
 
-import ./batch { Batch, batches_of }
 import ./cohorts { Cohort, is_unanimous }
-import ./fit { Averages, Fit, Noise, deviation_in, doubt, fit_with, noise_in, precision }
+import ./fit { Averages, Fit, Noise, fit_with, precision }
+import ./group_votes { GroupVotes, deviation_in, real_votes }
 import ./lone_group { learn }
 import ./scale { Scale }
 import ./score { Score, Weight, is_on_scale, score_at, weight_of }
 import ./search { Candidate, default_weight, likeliest, surprise }
 import ./tempering { temper_family }
-
-// A group counts for at most this many items in the estimates of how votes and items scatter.
-// Otherwise one huge group would decide both for all of the others.
-const max_items_per_group = 30
 
 // Groups may differ by far more than votes do. A fit that couldn't say so, by a weight below one,
 // would blame their items instead. This allows for a thousand times more.
@@ -54,15 +50,15 @@ pub fn learn_family(groups: [List<Cohort>], scale: Scale) -> FamilyPrior {
     learn(cohorts, scale) returns _ and learn(cohorts, scale).average >= result.average
   }
 
-  batched = groups.map(cohorts => batches_of(cohorts))
-  tempered = temper_family(batched, batched.map(batches => influence_of(batches)), scale)
+  real = groups.map(cohorts => real_votes(cohorts))
+  tempered = temper_family(real, scale)
   (item_weight, weight) = if all_votes_agree(groups) {
     (default_weight, default_weight)
   } else {
     likeliest_weights(tempered)
   }
 
-  fit = pool_with(item_weight, batched).fit(weight)
+  fit = pool_with(item_weight, real).fit(weight)
   FamilyPrior {
     average: among_groups(score_at(fit.average, scale), groups, scale),
     group_deviation: pool_with(item_weight, tempered).group_deviation(weight),
@@ -106,17 +102,17 @@ fn among_groups(average: Score, groups: [List<Cohort>], scale: Scale) -> Score {
 }
 
 // The weights for items and for groups. Each try at the first is judged with its own best second.
-fn likeliest_weights(groups: [List<Batch>]) -> (F64, F64) {
+fn likeliest_weights(groups: [GroupVotes]) -> (F64, F64) {
   for_items = likeliest(weight => pool_with(weight, groups).likeliest().misfit + surprise(weight))
   (for_items.weight, pool_with(for_items.weight, groups).likeliest().weight)
 }
 
 // How much items differ within the groups whose votes can show it, if there are any.
-fn item_deviation_in(groups: [List<Batch>], item_weight: F64) -> F64? {
+fn item_deviation_in(groups: [GroupVotes], item_weight: F64) -> F64? {
   var total = 0.0, items = 0.0
-  for batches in groups {
-    deviation = deviation_in(batches, item_weight, noise_in(batches)) else continue
-    counted = influence_of(batches) * F64(batches.sum(batch => batch.items))
+  for group in groups {
+    deviation = deviation_in(group, item_weight) else continue
+    counted = group.influence() * F64(group.items())
     total += counted * deviation.powi(2)
     items += counted
   }
@@ -145,29 +141,23 @@ Member is Averages {
   inline fn scatter_around(self, level: F64) -> F64 { (@average - level).powi(2) }
 }
 
-fn pool_with(item_weight: F64, groups: [List<Batch>]) -> Pool {
+fn pool_with(item_weight: F64, groups: [GroupVotes]) -> Pool {
   var pool = Pool {
     members: [],
     noise: Noise { scatter_within: 0.0, degrees_of_freedom: F64(groups.size - 1) },
     doubt: 0.0,
   }
 
-  for batches in groups {
-    noise = noise_in(batches)
-    fit = fit_with(item_weight, batches, noise)
-    influence = influence_of(batches)
+  for group in groups {
+    (fit, influence) = (group.fit(item_weight), group.influence())
+    freedom = influence * group.noise.degrees_of_freedom
     pool.members.push(Member { average: fit.average, evidence: fit.evidence })
-    pool.noise.scatter_within += influence * noise.degrees_of_freedom * fit.variance
-    pool.noise.degrees_of_freedom += influence * noise.degrees_of_freedom
-    pool.doubt += influence * doubt(item_weight, batches, fit)
+    pool.noise.scatter_within += freedom * fit.variance
+    pool.noise.degrees_of_freedom += freedom
+    pool.doubt += influence * group.doubt(item_weight, fit)
   }
 
   pool
-}
-
-// How much of a group counts in the estimates of how votes and items scatter.
-fn influence_of(batches: [Batch]) -> F64 {
-  min(1.0, F64(max_items_per_group) / F64(batches.sum(batch => batch.items)))
 }
 
 fn Pool.likeliest(self) -> Candidate {

@@ -1,9 +1,8 @@
 // What a group learns when it has a family to lean on, as well as its own votes.
 
-import ./batch { Batch, batches_of }
 import ./cohorts { Cohort, is_unanimous }
 import ./family { FamilyPrior }
-import ./fit { Noise, deviation_in, fit_with, likeliest_weight, noise_in }
+import ./group_votes { GroupVotes, deviation_in, real_votes }
 import ./lone_group { learn }
 import ./prior { Prior }
 import ./scale { Scale }
@@ -32,24 +31,26 @@ pub fn lean(cohorts: [Cohort], family: FamilyPrior, scale: Scale) -> Prior {
   alone = learn(cohorts, scale)
   if family.groups == 1 { return alone }
 
-  batches = batches_of(cohorts)
-  (noise, variance) = steadied_noise(batches, family)
-
   // The family has shown what's usual for items, so here one is enough to compare tiny samples
   // with.
-  tempered = temper(batches, scale, fewest: 1)
-  (tempered_noise, _) = steadied_noise(tempered, family)
+  var real = real_votes(cohorts)
+  var tempered = temper(real, scale, fewest: 1)
+
+  variance = steadied_variance(real, family)
+  real.assume_variance(variance)
+  tempered.assume_variance(steadied_variance(tempered, family))
+
   weight = if is_unanimous(cohorts) {
     F64(family.item_weight)
   } else {
-    likeliest_weight(tempered, tempered_noise, tried => surprise_in(family, tried))
+    tempered.likeliest_weight(tried => surprise_in(family, tried))
   }
 
-  fit = fit_with(weight, batches, noise)
+  fit = real.fit(weight)
   gap = F64(family.average) - F64(scale.worst) - fit.average
 
-  // `variance` misses a stray vote that's its item's only one, which the fit's doesn't.
-  widest = max(variance, fit_with(weight, tempered, tempered_noise).variance)
+  // `variance` misses a stray vote that's its item's only one, which the tempered fit's doesn't.
+  widest = max(variance, tempered.fit(weight).variance)
   closed = part_closed(gap, fit.evidence, widest, family)
 
   // The new weight shifts the average too, and that may not take it away from the family's.
@@ -59,22 +60,16 @@ pub fn lean(cohorts: [Cohort], family: FamilyPrior, scale: Scale) -> Prior {
     weight: weight_of(weight),
     vote_deviation: variance.sqrt(),
     evidence: 1.0 / ((1.0 - closed) / fit.evidence + closed.powi(2) / family.evidence),
-    seen_deviation: deviation_in(tempered, weight, tempered_noise) else family.seen_item_deviation,
+    seen_deviation: deviation_in(tempered, weight) else family.seen_item_deviation,
   }
 }
 
-// The group's noise and the variance of its votes, with the family's mixed in.
-fn steadied_noise(batches: [Batch], family: FamilyPrior) -> (Noise, F64) {
-  own = noise_in(batches)
-  items = batches.sum(batch => batch.items)
-  borrowed = borrowed_votes * family.vote_deviation.powi(2)
-
+// The variance of the group's votes within their items, with the family's mixed in.
+fn steadied_variance(group: GroupVotes, family: FamilyPrior) -> F64 {
   // An item's first vote can't show any scatter.
-  repeats = F64(batches.sum(batch => batch.votes()) - items)
-  counted = own.degrees_of_freedom - F64(items - 1)
-  scatter = if repeats == 0.0 { 0.0 } else { own.scatter_within / counted * repeats }
-  variance = (scatter + borrowed) / (repeats + borrowed_votes)
-  (Noise { ..own, scatter_within: counted * variance }, variance)
+  repeats = F64(group.votes() - group.items())
+  own = if repeats == 0.0 { 0.0 } else { group.noise.scatter_within / group.freedom_within() }
+  (own * repeats + borrowed_votes * family.vote_deviation.powi(2)) / (repeats + borrowed_votes)
 }
 
 // A weight's misfit before the group's votes are seen. The family's is taken to be off by a factor

@@ -1,8 +1,7 @@
 // Learns a group's average, and how much its items really differ, from its own votes alone.
 
-import ./batch { batches_of }
 import ./cohorts { Cohort, is_unanimous }
-import ./fit { deviation_in, fit_with, likeliest_weight, noise_in }
+import ./group_votes { deviation_in, real_votes }
 import ./prior { Prior }
 import ./scale { Scale }
 import ./score { is_on_scale, mean, score_at, step, weight_of }
@@ -18,16 +17,10 @@ pub fn learn(cohorts: [Cohort], scale: Scale) -> Prior {
   claim any cohort in cohorts { cohort.is_below(above_worst + 1) }
   claim any cohort in cohorts { cohort.reaches(above_worst) }
 
-  batches = batches_of(cohorts)
-  tempered = temper(batches, scale)
-  tempered_noise = noise_in(tempered)
-  weight = if is_unanimous(cohorts) {
-    default_weight
-  } else {
-    likeliest_weight(tempered, tempered_noise, surprise)
-  }
-
-  fit = fit_with(weight, batches, noise_in(batches))
+  real = real_votes(cohorts)
+  tempered = temper(real, scale)
+  weight = if is_unanimous(cohorts) { default_weight } else { tempered.likeliest_weight(surprise) }
+  fit = real.fit(weight)
 
   // Both are in range already, but for the rounding of floats. That could otherwise put the average
   // of a group whose items all agree beyond every one of them.
@@ -39,6 +32,6 @@ pub fn learn(cohorts: [Cohort], scale: Scale) -> Prior {
     weight: weight_of(weight),
     vote_deviation: fit.variance.sqrt(),
     evidence: fit.evidence,
-    seen_deviation: deviation_in(tempered, weight, tempered_noise),
+    seen_deviation: deviation_in(tempered, weight),
   }
 }

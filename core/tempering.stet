@@ -9,6 +9,7 @@
 // real sign that items differ.
 
 import ./batch { Batch }
+import ./group_votes { GroupVotes }
 import ./scale { Scale }
 import ./score { lucky_votes }
 
@@ -26,42 +27,39 @@ const fewest_items = 3
 // it.
 const max_votes_per_item = 30
 
-// The batches that a group's weight is chosen from.
-pub fn temper(batches: [Batch], scale: Scale, fewest: Int = fewest_items) -> List<Batch> {
+// The votes that a group's weight is chosen from.
+pub fn temper(real: GroupVotes, scale: Scale, fewest: Int = fewest_items) -> GroupVotes {
   var census = Census.new()
-  for batch in batches { census.add(batch, batch.votes_each) }
+  for batch in real.batches { census.add(batch, batch.votes_each) }
   tempering = census.tempering(scale, fewest)
-  batches.map(batch => tempering.apply(batch, batch.votes_each))
+  GroupVotes.new(real.batches.map(batch => tempering.apply(batch, batch.votes_each)))
 }
 
-// The batches that a family's weights are chosen from. `influences` says how much each group counts
-// for.
+// The votes that a family's weights are chosen from.
 //
 // Items are compared within their group, and then across the family, for the groups that have none
 // to compare with. Last, a group with few votes in all is a tiny sample among the groups.
-pub fn temper_family(groups: [List<Batch>], influences: [F64], scale: Scale) -> List<List<Batch>> {
-  within = groups.map(batches => temper(batches, scale))
-  across = temper_together(within, influences, scale, (batch, _) => batch.votes_each)
-  temper_together(across, influences, scale, (_, group_votes) => group_votes)
+pub fn temper_family(real: [GroupVotes], scale: Scale) -> List<GroupVotes> {
+  var groups = real.map(group => temper(group, scale))
+  temper_together(edit groups, scale, (batch, _) => batch.votes_each)
+  temper_together(edit groups, scale, (_, group_votes) => group_votes)
+  groups
 }
 
-fn temper_together(
-  groups: [List<Batch>],
-  influences: [F64],
-  scale: Scale,
-  size_of: fn(Batch, Int) -> Int,
-) -> List<List<Batch>> {
+// `size_of` is given a batch and its group's votes, and says what size of sample it's judged as.
+fn temper_together(edit groups: [GroupVotes], scale: Scale, size_of: fn(Batch, Int) -> Int) {
   var census = Census.new()
-  for at, batches in groups {
-    votes = batches.sum(batch => batch.votes())
-    for batch in batches { census.add(batch, size_of(batch, votes), influences[at]) }
+  for group in groups {
+    (votes, influence) = (group.votes(), group.influence())
+    for batch in group.batches { census.add(batch, size_of(batch, votes), influence) }
   }
 
   tempering = census.tempering(scale, fewest_items)
-  groups.map(batches => {
-    votes = batches.sum(batch => batch.votes())
-    batches.map(batch => tempering.apply(batch, size_of(batch, votes)))
-  })
+  for edit group in groups {
+    votes = group.votes()
+    group =
+      GroupVotes.new(group.batches.map(batch => tempering.apply(batch, size_of(batch, votes))))
+  }
 }
 
 // Votes, by the size of the sample that they're in. `tiny[0]` has the samples of one vote.
