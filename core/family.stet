@@ -5,8 +5,9 @@
 // since in groups of one item only their joint effect can be seen.
 
 import ./cohorts { Cohort, is_unanimous }
+import ./deviation { seen_in_family }
 import ./fit { Averages, Fit, Noise, fit_with, precision }
-import ./group_votes { GroupVotes, deviation_in, real_votes }
+import ./group_votes { GroupVotes, real_votes }
 import ./lone_group { learn }
 import ./scale { Scale }
 import ./score { Score, Weight, is_on_scale, score_at, weight_of }
@@ -67,11 +68,7 @@ pub fn learn_family(groups: [List<Cohort>], scale: Scale) -> FamilyPrior {
     vote_deviation: fit.variance.sqrt(),
     evidence: fit.evidence,
     groups: groups.size,
-    seen_item_deviation: if item_weight > 1.0 {
-      none
-    } else {
-      item_deviation_in(tempered, item_weight)
-    },
+    seen_item_deviation: seen_in_family(tempered, item_weight),
   }
 }
 
@@ -102,22 +99,9 @@ fn among_groups(average: Score, groups: [List<Cohort>], scale: Scale) -> Score {
 }
 
 // The weights for items and for groups. Each try at the first is judged with its own best second.
-fn likeliest_weights(groups: [GroupVotes]) -> (F64, F64) {
-  for_items = likeliest(weight => pool_with(weight, groups).likeliest().misfit + surprise(weight))
-  (for_items.weight, pool_with(for_items.weight, groups).likeliest().weight)
-}
-
-// How much items differ within the groups whose votes can show it, if there are any.
-fn item_deviation_in(groups: [GroupVotes], item_weight: F64) -> F64? {
-  var total = 0.0, items = 0.0
-  for group in groups {
-    deviation = deviation_in(group, item_weight) else continue
-    counted = group.influence() * F64(group.items())
-    total += counted * deviation.powi(2)
-    items += counted
-  }
-
-  if items == 0.0 { none } else { (total / items).sqrt() }
+fn likeliest_weights(tempered: [GroupVotes]) -> (F64, F64) {
+  for_items = likeliest(weight => pool_with(weight, tempered).likeliest().misfit + surprise(weight))
+  (for_items.weight, pool_with(for_items.weight, tempered).likeliest().weight)
 }
 
 fn all_votes_agree(groups: [List<Cohort>]) -> Bool {

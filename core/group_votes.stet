@@ -76,28 +76,3 @@ pub fn GroupVotes.doubt(self, weight: F64, fit: Fit, added_to: F64 = 0.0) -> F64
   for batch in @batches { total -= F64(batch.items) * precision(batch, weight).ln() }
   total
 }
-
-// How far an item's true quality is expected to be from the group's average, given its votes. It's
-// none for one item, or one vote each.
-pub fn deviation_in(tempered: GroupVotes, weight: F64) -> F64? {
-  items = F64(tempered.items())
-  freedom_within = tempered.freedom_within()
-  if items == 1.0 or freedom_within == 0.0 { return none }
-
-  fit = tempered.fit(weight)
-  var seen = 0.0, unseen = 0.0, trusted = 0.0, by_chance = 0.0
-  for batch in tempered.batches {
-    votes = F64(batch.votes_each)
-    trust = (votes / (votes + weight)).powi(2)
-    seen += trust * batch.scatter_around(fit.average)
-    unseen += F64(batch.items) * fit.variance / (votes + weight)
-    trusted += trust * F64(batch.items)
-    by_chance += trust * F64(batch.items) * tempered.noise.scatter_within / freedom_within / votes
-  }
-
-  // A weight can't go below one, so there it may pull items too close. Their averages then say
-  // more, less what chance adds to them.
-  expected = (seen + unseen) / items
-  variance = if weight > 1.0 { expected } else { max(expected, (seen - by_chance) / trusted) }
-  variance.sqrt()
-}

@@ -1,8 +1,9 @@
 // What a group learns when it has a family to lean on, as well as its own votes.
 
 import ./cohorts { Cohort, is_unanimous }
+import ./deviation { seen_in_group }
 import ./family { FamilyPrior }
-import ./group_votes { GroupVotes, deviation_in, real_votes }
+import ./group_votes { GroupVotes, real_votes }
 import ./lone_group { learn }
 import ./prior { Prior }
 import ./scale { Scale }
@@ -60,7 +61,7 @@ pub fn lean(cohorts: [Cohort], family: FamilyPrior, scale: Scale) -> Prior {
     weight: weight_of(weight),
     vote_deviation: variance.sqrt(),
     evidence: 1.0 / ((1.0 - closed) / fit.evidence + closed.powi(2) / family.evidence),
-    seen_deviation: deviation_in(tempered, weight) else family.seen_item_deviation,
+    seen_deviation: seen_in_group(tempered, weight, in_family: family.seen_item_deviation),
   }
 }
 

@@ -1,7 +1,8 @@
 // Learns a group's average, and how much its items really differ, from its own votes alone.
 
 import ./cohorts { Cohort, is_unanimous }
-import ./group_votes { deviation_in, real_votes }
+import ./deviation { seen_in_group }
+import ./group_votes { real_votes }
 import ./prior { Prior }
 import ./scale { Scale }
 import ./score { is_on_scale, mean, score_at, step, weight_of }
@@ -32,6 +33,6 @@ pub fn learn(cohorts: [Cohort], scale: Scale) -> Prior {
     weight: weight_of(weight),
     vote_deviation: fit.variance.sqrt(),
     evidence: fit.evidence,
-    seen_deviation: deviation_in(tempered, weight),
+    seen_deviation: seen_in_group(tempered, weight),
   }
 }

@@ -1,6 +1,7 @@
 // What has been learned about a group. lone_group.stet learns it from the group's votes alone, and
 // leaning.stet with the help of what family.stet has learned.
 
+import ./deviation { seen_or_guessed }
 import ./score { Score, Weight }
 
 // What a group's votes say about an item before its own are looked at.
@@ -19,7 +20,7 @@ pub data Prior {
 }
 
 // The standard deviation of the items' true qualities, which is how much they really differ. Where
-// votes can't show it, it's the guess that the weight stands for.
+// votes can't show it, it's a guess. deviation.stet says which figure is given when.
 pub fn Prior.item_deviation(self) -> F64 {
-  @seen_deviation else (@vote_deviation / F64(@weight).sqrt())
+  seen_or_guessed(@seen_deviation, @vote_deviation, @weight)
 }
