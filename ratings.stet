@@ -3,7 +3,7 @@
 
 pub module
 
-part proofs/families
+part parts/claim_terms, parts/family_helpers, proofs/ratings
 
 import ./core/bound { bound_by_own_votes, tenths_up }
 import ./core/cohorts { Cohort, groups_can_be_sorted }
@@ -483,121 +483,6 @@ pub fn Ratings.family_ranking<Group: Key + Copy + Owned + Ordered, Item: Key + C
   if mixed and by == :lower_bound { mixing.mix(rows, learned.average) } else { rows }
 }
 
-// A family's ranking before it's mixed, given what the family has learned.
-fn Ratings.sorted_rows<Group: Key + Copy + Owned + Ordered, Item: Key + Copy + Owned + Ordered>(
-  self,
-  family: Group,
-  learned: FamilyPrior,
-  by: Order,
-) -> List<RankedInFamily<Group, Item>> {
-  claim result.all_distinct(row => (row.group, row.item))
-  claim every group: Group, item: Item, rating: Int {
-    if @family_of(group) == family and @count(group, item, rating) > 0 {
-      any row in result { row.group == group and row.item == item }
-    }
-  }
-
-  claim every row in result { @family_of(row.group) == family }
-  claim if identical(@family_prior(family), some(learned)) {
-    every row in result { @summary(row.group, row.item) == row.summary }
-  }
-
-  claim every later in 0..result.size {
-    every earlier in 0..later {
-      rankings.ranks_above_in_family(result[earlier], result[later], by)
-    }
-  }
-
-  names = @voted_groups_in(family)
-  var rows = List<RankedInFamily<Group, Item>>()
-  for at, group in names {
-    invariant every done in names[..at] {
-      every item, _ in @by_group[done].tallies {
-        any row in rows { row.group == done and row.item == item }
-      }
-    }
-
-    invariant every row in rows { names[..at].has(row.group) }
-    invariant if identical(@family_prior(family), some(learned)) {
-      every row in rows { @summary(row.group, row.item) == row.summary }
-    }
-
-    rows.append(@rows_of(group, learned))
-  }
-
-  prove every group: Group, item: Item, rating: Int {
-    if @family_of(group) == family and @count(group, item, rating) > 0 {
-      any row in rows { row.group == group and row.item == item }
-    }
-  } by {
-    prove names.has(group) and @by_group[group].tallies.has(item)
-  }
-
-  rankings.sort_family(edit rows, by)
-  rows
-}
-
-// A group's part of its family's ranking, in no order, given what the family has learned.
-fn Ratings.rows_of(self, group: Group, learned: FamilyPrior) -> List<RankedInFamily<Group, Item>> {
-  require @by_group.has(group)
-
-  claim result.all_distinct(row => row.item)
-  claim every item, _ in @by_group[group].tallies {
-    any row in result { row.item == item }
-  }
-
-  claim every row in result { row.group == group }
-  claim if @family_of(group) is some(family) and identical(@family_prior(family), some(learned)) {
-    every row in result { @summary(group, row.item) == row.summary }
-  }
-
-  members = @by_group[group]
-  prior = lean(members.cohorts.in_order(), learned, @scale)
-
-  members.tallies.map((item, tally) => RankedInFamily {
-    group,
-    item,
-    summary: summaries.summarize(tally, prior),
-  })
-}
-
-// What a group would learn in no family.
-fn Ratings.prior_alone(self, group: Group) -> Prior? { @by_group.get(group)?.prior() }
-
-// The cohorts of each of a family's groups that has votes. The order is fixed so that sums of
-// floats don't depend on the order in which the groups came.
-fn Ratings.cohorts_in(self, family: Group) -> List<List<Cohort>> {
-  spec names = @voted_groups_in(family)
-
-  claim result.size == names.size and result.sorted((a, b) => a < b)
-  claim every group in names { @cohorts_of(group) returns _ }
-  claim is_permutation(result, names.map(group => @cohorts_of(group)))
-  claim every cohorts in result {
-    any group in names {
-      @by_group[group].cohorts.in_order() returns _
-        and identical(@by_group[group].cohorts.in_order(), cohorts)
-    }
-  }
-
-  var voted = @voted_groups_in(family).map(group => @cohorts_of(group))
-  proof groups_can_be_sorted(voted)
-  voted.sort_with((a, b) => a < b)
-  voted
-}
-
-fn Ratings.cohorts_of(self, group: Group) -> List<Cohort> {
-  @by_group.get(group)?.cohorts.in_order() else []
-}
-
-fn Ratings.voted_groups_in(self, family: Group) -> List<Group> {
-  claim result.all_distinct(group => group)
-  claim every group: Group {
-    result.has(group) == (@family_of(group) == family and @by_group.has(group))
-  }
-
-  @placed.groups_in(family).filter(group => @by_group.has(group))
-}
-
 fn Ratings.check(self, rating: Int, count: Int) fails Refusal {
   if not @scale.has(rating) { fail :off_scale(rating) }
   if count < 0 { fail :negative_count(count) }
@@ -611,98 +496,5 @@ fn Ratings.adjust(edit self, group: Group, item: Item, rating: Int, change: Int)
   if members.votes == 0 { @by_group.swap_remove(group) }
 }
 
-// Whether one count and its group's total have moved by `change` since `before`, and nothing else
-// has.
-pub spec fn Ratings.differs_by(
-  self,
-  before: Ratings<Group, Item>,
-  group: Group,
-  item: Item,
-  rating: Int,
-  change: Int,
-) -> Bool {
-  @scale == before.scale
-    and every g: Group { @family_of(g) == before.family_of(g) }
-    and every g: Group {
-      @votes_in(g) - before.votes_in(g) == if g == group { change } else { 0 }
-    }
-    and every g: Group, i: Item, r: Int {
-      @count(g, i, r) - before.count(g, i, r)
-        == if g == group and i == item and r == rating { change } else { 0 }
-    }
-}
-
-// Whether the two have the same scale, counts and totals, however their groups are placed.
-pub spec fn Ratings.has_votes_of(self, other: Ratings<Group, Item>) -> Bool {
-  @scale == other.scale
-    and every g: Group { @votes_in(g) == other.votes_in(g) }
-    and every g: Group, i: Item, r: Int { @count(g, i, r) == other.count(g, i, r) }
-}
-
-// How many of an item's votes give a rating from `low` to `high`, inclusive.
-pub spec fn Ratings.votes_between(
-  self,
-  group: Group,
-  item: Item,
-  low: Rating,
-  high: Rating,
-) -> Int {
-  range_list(low, high + 1).sum(rating => @count(group, item, rating))
-}
-
-// The total of the ratings that an item's votes give.
-pub spec fn Ratings.sum_of_ratings(self, group: Group, item: Item) -> Int {
-  range_list(@scale.worst, @scale.best + 1).sum(rating => rating * @count(group, item, rating))
-}
-
-// Whether each row gives a true count that isn't 0, and no two are for the same item and rating.
-pub spec fn Ratings.agrees_with(self, counts: [Count<Group, Item>]) -> Bool {
-  counts.all_distinct(row => (row.group, row.item, row.rating)) and every row in counts {
-    0 < row.count and row.count == @count(row.group, row.item, row.rating)
-  }
-}
-
-// Whether there's a row for this item and rating.
-pub spec fn is_listed<Group: Key + Copy + Owned, Item: Key + Copy + Owned>(
-  counts: [Count<Group, Item>],
-  group: Group,
-  item: Item,
-  rating: Int,
-) -> Bool {
-  any row in counts {
-    row.group == group and row.item == item and row.rating == rating
-  }
-}
-
-// How many votes the rows give a group in all.
-pub spec fn votes_listed<Group: Key + Copy + Owned, Item: Key + Copy + Owned>(
-  counts: [Count<Group, Item>],
-  group: Group,
-) -> Int {
-  counts.sum(row => if row.group == group { row.count } else { 0 })
-}
-
-// Outside a family, results depend only on the votes that a group has now: not on how they got
-// there, and not on other groups. This isn't in proved.stet because its proof reads private fields.
-pub proof fn same_votes_same_results(
-  a: Ratings<Text, Text>,
-  b: Ratings<Text, Text>,
-  group: Text,
-  item: Text,
-) {
-  require a.scale == b.scale, every i: Text, r: Int { a.count(group, i, r) == b.count(group, i, r) }
-  require a.family_of(group) is none, b.family_of(group) is none
-
-  claim if a.prior(group) returns first and b.prior(group) returns second {
-    identical(first, second)
-  }
-
-  claim if a.summary(group, item) returns first and b.summary(group, item) returns second {
-    first == second
-  }
-
-  ours = a.by_group.get(group) else groups.Group<Text>.new(a.scale)
-  theirs = b.by_group.get(group) else groups.Group<Text>.new(a.scale)
-
-  groups.same_counts_same_prior(ours, theirs)
-}
+// What a group would learn in no family.
+fn Ratings.prior_alone(self, group: Group) -> Prior? { @by_group.get(group)?.prior() }

@@ -3,7 +3,7 @@
 set -eu
 
 # Each caller would have to prove one of these again, for its own keys and without proofs/found/.
-if grep -n '^ *proved require' ratings.stet core/*.stet; then
+if grep -n '^ *proved require' ratings.stet core/*.stet parts/*.stet proofs/*.stet; then
   echo "callers can reach these, so write each as a condition of the claims that need it"
   exit 1
 fi

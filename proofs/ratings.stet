@@ -1,6 +1,32 @@
-// The rules about families that span several calls, and whose proofs read private fields.
+// The rules that span several calls, but can't be in proved.stet since their proofs read private
+// fields.
 
 part of ratings
+
+// Outside a family, results depend only on the votes that a group has now: not on how they got
+// there, and not on other groups.
+pub proof fn same_votes_same_results(
+  a: Ratings<Text, Text>,
+  b: Ratings<Text, Text>,
+  group: Text,
+  item: Text,
+) {
+  require a.scale == b.scale, every i: Text, r: Int { a.count(group, i, r) == b.count(group, i, r) }
+  require a.family_of(group) is none, b.family_of(group) is none
+
+  claim if a.prior(group) returns first and b.prior(group) returns second {
+    identical(first, second)
+  }
+
+  claim if a.summary(group, item) returns first and b.summary(group, item) returns second {
+    first == second
+  }
+
+  ours = a.by_group.get(group) else groups.Group<Text>.new(a.scale)
+  theirs = b.by_group.get(group) else groups.Group<Text>.new(a.scale)
+
+  groups.same_counts_same_prior(ours, theirs)
+}
 
 // Whether the two have the same groups in this family, with the same votes.
 pub spec fn have_same_family(a: Ratings<Text, Text>, b: Ratings<Text, Text>, family: Text) -> Bool {
