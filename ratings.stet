@@ -267,7 +267,7 @@ pub fn Ratings.family_prior(self, family: Group) -> FamilyPrior? {
   spec names = @voted_groups_in(family)
   prove every cohorts in voted {
     every group in names {
-      if @by_group[group].cohorts.in_order() returns ours and learn(cohorts, @scale) returns own {
+      if @cohorts_of(group) returns ours and learn(cohorts, @scale) returns own {
         if identical(ours, cohorts) { @prior_alone(group)?.average == own.average }
       }
     }
@@ -311,13 +311,13 @@ pub fn Ratings.prior(self, group: Group) -> Prior? {
 
   family = @family_of(group) else return @prior_alone(group)
   learned = try @family_prior(family)
-  members = @by_group.get(group) else return newcomer(learned)
+  if not @by_group.has(group) { return newcomer(learned) }
 
   spec names = @voted_groups_in(family)
   prove names.has(group)
   prove names.size == 1 or names[0] != names[1] and names.has(names[0]) and names.has(names[1])
 
-  lean(members.cohorts.in_order(), learned, @scale)
+  lean(@cohorts_of(group), learned, @scale)
 }
 
 // An item's scores as of the latest vote, or none if it has no votes.

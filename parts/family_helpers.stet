@@ -12,8 +12,7 @@ fn Ratings.cohorts_in(self, family: Group) -> List<List<Cohort>> {
   claim is_permutation(result, names.map(group => @cohorts_of(group)))
   claim every cohorts in result {
     any group in names {
-      @by_group[group].cohorts.in_order() returns _
-        and identical(@by_group[group].cohorts.in_order(), cohorts)
+      @cohorts_of(group) returns _ and identical(@cohorts_of(group), cohorts)
     }
   }
 
@@ -23,6 +22,7 @@ fn Ratings.cohorts_in(self, family: Group) -> List<List<Cohort>> {
   voted
 }
 
+// What learning reads of a group, which is empty if it has no votes.
 fn Ratings.cohorts_of(self, group: Group) -> List<Cohort> {
   @by_group.get(group)?.cohorts.in_order() else []
 }
@@ -104,10 +104,8 @@ fn Ratings.rows_of(self, group: Group, learned: FamilyPrior) -> List<RankedInFam
     every row in result { @summary(group, row.item) == row.summary }
   }
 
-  members = @by_group[group]
-  prior = lean(members.cohorts.in_order(), learned, @scale)
-
-  members.tallies.map((item, tally) => RankedInFamily {
+  prior = lean(@cohorts_of(group), learned, @scale)
+  @by_group[group].tallies.map((item, tally) => RankedInFamily {
     group,
     item,
     summary: summaries.summarize(tally, prior),

@@ -80,7 +80,7 @@ proof fn same_family_same_group(
 
   claim a.by_group.has(group) == b.by_group.has(group)
   claim if a.by_group.get(group) is some(ours) and b.by_group.get(group) is some(theirs) {
-    identical(ours.cohorts.in_order(), theirs.cohorts.in_order())
+    identical(a.cohorts_of(group), b.cohorts_of(group))
       and every item: Text { identical(ours.tallies.get(item), theirs.tallies.get(item)) }
   }
 
