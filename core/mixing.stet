@@ -15,6 +15,9 @@ pub fn mix<Name: Key + Copy + Owned + Ordered, Item: Key + Copy + Owned + Ordere
   family_average: Score,
 ) -> List<RankedInFamily<Name, Item>> {
   claim identical(result, mixed_in_turn([], rows, family_average))
+
+  // The rows always come in that order. It isn't a `proved require`, which each program that uses
+  // the package would have to prove before it could be released.
   claim if is_by_lower_bound(rows) { is_permutation(result, rows) }
   claim if is_by_lower_bound(rows) {
     every later in 0..result.size {

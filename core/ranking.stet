@@ -49,6 +49,9 @@ pub fn sort_family<Name: Key + Copy + Owned + Ordered, Item: Key + Copy + Owned 
   order: Order,
 ) {
   claim is_permutation(rows, old rows)
+
+  // No item is ever there twice. That isn't a `proved require`, which each program that uses the
+  // package would have to prove before it could be released.
   claim if (old rows).all_distinct(row => (row.group, row.item)) {
     every later in 0..rows.size {
       every earlier in 0..later { ranks_above_in_family(rows[earlier], rows[later], order) }

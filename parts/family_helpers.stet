@@ -37,6 +37,10 @@ fn Ratings.voted_groups_in(self, family: Group) -> List<Group> {
 }
 
 // A family's ranking before it's mixed, given what the family has learned.
+//
+// Here and in `rows_of`, `learned` is always the family's own prior. That's a condition of the
+// claims that need it, since a `require` would learn the family again, and each program that uses
+// the package would have to prove a `proved require` before it could be released.
 fn Ratings.sorted_rows<Group: Key + Copy + Owned + Ordered, Item: Key + Copy + Owned + Ordered>(
   self,
   family: Group,
@@ -100,6 +104,8 @@ fn Ratings.rows_of(self, group: Group, learned: FamilyPrior) -> List<RankedInFam
   }
 
   claim every row in result { row.group == group }
+
+  // The condition always holds, and `sorted_rows` says why it's written as one.
   claim if @family_of(group) is some(family) and identical(@family_prior(family), some(learned)) {
     every row in result { @summary(group, row.item) == row.summary }
   }
