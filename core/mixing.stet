@@ -4,6 +4,7 @@ part mixing_proofs
 
 import ./ranking { RankedInFamily, ranks_above_in_family }
 import ./score { Score, lucky_votes }
+import ./summary { Summary }
 
 // After this many rows of one group, another group's item may come next.
 const long_run = 3
@@ -41,7 +42,19 @@ pub fn mix<Name: Key + Copy + Owned + Ordered, Item: Key + Copy + Owned + Ordere
       goal,
     )
 
-    while waiting.first() is some(next) and next.group != row.group {
+    if waiting.first() is some(first) and first.group == row.group {
+      waiting.push_back(row)
+      continue
+    }
+
+    // `row` is the first of another group, so the waiting rows are listed until it may break in.
+    may_break_in = is_good_enough(row.summary, family_average)
+    while waiting.first() is some(next)
+        and not (may_break_in and ends_in_long_run(listed, next.group)) {
+      invariant every other in waiting.into_list() {
+        other.group == waiting[0].group and other.group != row.group
+      }
+
       invariant identical(
         mixed_in_turn(listed, waiting.into_list() + all[at..], family_average),
         goal,
@@ -49,23 +62,26 @@ pub fn mix<Name: Key + Copy + Owned + Ordered, Item: Key + Copy + Owned + Ordere
 
       proof one_turn(listed, waiting.into_list(), all[at..], family_average)
 
-      // A tiny sample's score is mostly its group's, so it can reach the family's average unearned.
-      is_good_enough = row.summary.score >= family_average and row.summary.votes > lucky_votes
-      if is_good_enough and ends_in_long_run(listed, next.group) { break }
-
       listed.push(waiting.pop_front() else panic("it has a first row"))
     }
 
-    if waiting.first() is some(next) and next.group != row.group {
-      listed.push(row)
+    if waiting.is_empty() {
+      waiting.push_back(row)  // It begins the next run.
     } else {
-      waiting.push_back(row)
+      proof one_turn(listed, waiting.into_list(), all[at..], family_average)
+
+      listed.push(row)  // It breaks this one.
     }
   }
 
   proof last_run_goes_on(listed, waiting.into_list(), family_average)
   listed.append(waiting.into_list())
   listed
+}
+
+// A tiny sample's score is mostly its group's, so it can reach the family's average unearned.
+fn is_good_enough(summary: Summary, family_average: Score) -> Bool {
+  summary.score >= family_average and summary.votes > lucky_votes
 }
 
 fn ends_in_long_run<Name: Key + Copy + Owned, Item: Copy + Owned>(
@@ -98,16 +114,13 @@ spec fn next_place<Name: Key + Copy + Owned, Item: Key + Copy + Owned>(
   require left.size > 0
 
   claim 0 <= result < left.size
-  claim every passed in 0..result { may_pass(left[result], left[passed], family_average) }
+  claim result == 0 or may_move_up(left[result].summary, family_average)
+  claim every passed in 0..result { left[passed].group != left[result].group }
 
   group = left[0].group
   if listed.size < 3 or any row in listed[listed.size - 3..] { row.group != group } { return 0 }
   other = left.find_where(row => row.group != group) else return 0
-  if every passed in 0..other { may_pass(left[other], left[passed], family_average) } {
-    other
-  } else {
-    0
-  }
+  if may_move_up(left[other].summary, family_average) { other } else { 0 }
 }
 
 // Whether a mixed ranking may have the two rows in this order.
@@ -116,16 +129,13 @@ pub spec fn may_precede<Name: Key + Copy + Owned + Ordered, Item: Key + Copy + O
   later: RankedInFamily<Name, Item>,
   family_average: Score,
 ) -> Bool {
-  ranks_above_in_family(earlier, later, :lower_bound) or may_pass(earlier, later, family_average)
+  ranks_above_in_family(earlier, later, :lower_bound)
+    or earlier.group != later.group and may_move_up(earlier.summary, family_average)
 }
 
-// Whether mixing may ever list a row before one that ranks above it.
-spec fn may_pass<Name: Key + Copy + Owned, Item: Key + Copy + Owned>(
-  row: RankedInFamily<Name, Item>,
-  passed: RankedInFamily<Name, Item>,
-  family_average: Score,
-) -> Bool {
-  row.group != passed.group and row.summary.score >= family_average and row.summary.votes > 10
+// Whether mixing may list an item before other groups' rows that rank above it.
+spec fn may_move_up(summary: Summary, family_average: Score) -> Bool {
+  summary.score >= family_average and summary.votes > 10
 }
 
 pub spec fn is_by_lower_bound<Name: Key + Copy + Owned + Ordered, Item: Key + Copy + Owned + Ordered>(

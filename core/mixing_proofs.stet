@@ -14,7 +14,7 @@ proof fn one_turn<Name: Key + Copy + Owned, Item: Key + Copy + Owned>(
 
   spec breaks = listed.size >= 3
     and every row in listed[listed.size - 3..] { row.group == run[0].group }
-    and every row in run { may_pass(rest[0], row, family_average) }
+    and may_move_up(rest[0].summary, family_average)
 
   claim identical(
     mixed_in_turn(listed, run + rest, family_average),

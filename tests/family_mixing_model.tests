@@ -30,8 +30,8 @@ fn next_place(listed: [Row], left: [Row], average: Score) -> Int {
   if left[other].summary.score < average or left[other].summary.votes <= 10 { 0 } else { other }
 }
 
-// Up to 40 items in up to four groups, most of them in the first. Many tie, and many have votes
-// at the limit of the rule.
+// Up to 40 items in up to four groups, most of them in the first. Many tie or nearly do, and many
+// have 10 or 11 votes, which are either side of the rule's limit.
 fn lopsided_family(seed: Int, scale: Scale) -> Ratings<Int, Int> {
   var rng = random.new(seed), all = Ratings<Int, Int>.new(scale)
   for item in 0..rng.between(1, 40) {
