@@ -1,5 +1,5 @@
 import random
-import ./samples { drawn_tally, learned_from, tally_of }
+import ./tally_helpers { drawn_tally, learned_from, tally_of }
 
 const typical = Prior { average: 4, weight: 20, vote_deviation: 1.0, evidence: 4.0 }
 

@@ -1,4 +1,4 @@
-import ./samples { tally_of }
+import ./tally_helpers { tally_of }
 
 test "a cohort tells the scatter within its items from the scatter between them" {
   var cohorts = Cohorts.new()

@@ -1,4 +1,4 @@
-import ./samples { tally_of }
+import ./tally_helpers { tally_of }
 
 fn divided(counts: [Int]) -> Bool { is_divided(tally_of(counts)) }
 

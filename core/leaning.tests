@@ -1,5 +1,5 @@
 import ./cohorts { Cohorts }
-import ./samples { tally_of }
+import ./tally_helpers { tally_of }
 
 // A family whose groups and items are all but identical.
 fn uniform_family(average: F64) -> FamilyPrior {

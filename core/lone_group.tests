@@ -1,5 +1,5 @@
 import random
-import ./samples { drawn_tally, learned_from, tally_of }
+import ./tally_helpers { drawn_tally, learned_from, tally_of }
 import ./tally { Tally }
 
 test "it recovers how much simulated items differ" {

@@ -1,4 +1,4 @@
-import ./samples { tally_of }
+import ./tally_helpers { tally_of }
 
 const stars = Scale { worst: 1, best: 5 }
 

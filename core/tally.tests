@@ -1,4 +1,4 @@
-import ./samples { tally_of }
+import ./tally_helpers { tally_of }
 
 test "each rating has its own count" {
   var tally = tally_of([2, 0, 7], worst: -1)

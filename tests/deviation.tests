@@ -2,8 +2,8 @@
 
 import random
 import ratings { Scale, five_stars, pass_fail }
-import ./samples { total }
-import ./shops { Shop }
+import ./model_helpers { total }
+import ./shop_helpers { Shop }
 
 // Gives an item votes that have this average, from the two ratings that are nearest to it.
 fn stock(edit shop: Shop, group: Text, item: Int, average: F64, votes: Int = 1000) {

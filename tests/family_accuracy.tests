@@ -2,7 +2,7 @@
 
 import random
 import ratings { Ratings, pass_fail }
-import ./shops { drawn_family }
+import ./shop_helpers { drawn_family }
 
 test "a family makes scores more accurate, and its bounds hold" {
   set_time_limit(120s)

@@ -1,7 +1,7 @@
 // What being in a family does to a group's results.
 
 import ratings { Ratings, five_stars, pass_fail }
-import ./shops { Shop, stock_usual, usual_shop }
+import ./shop_helpers { Shop, stock_usual, usual_shop }
 
 test "the only group with votes is as it would be alone, and an empty one starts from it" {
   var shop = Shop.new(five_stars)

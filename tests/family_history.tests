@@ -2,7 +2,7 @@
 
 import random
 import ratings { FamilyPrior, Prior, RankedInFamily, Ratings, Scale }
-import ./shops { drawn_family }
+import ./shop_helpers { drawn_family }
 
 type Results = (FamilyPrior?, List<RankedInFamily<Int, Int>>, List<Prior?>)
 

@@ -1,5 +1,5 @@
 import ratings { Ratings, Scale, five_stars }
-import ./shops { Shop, drawn_family, stock_usual, usual_shop }
+import ./shop_helpers { Shop, drawn_family, stock_usual, usual_shop }
 
 test "a family has learned nothing until it has votes" {
   var shop = Shop.new(five_stars)

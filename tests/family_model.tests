@@ -2,7 +2,7 @@
 
 import random
 import ratings { Ratings, Scale, five_stars, pass_fail }
-import ./samples { Entry, Sample, temper, temper_alone, total }
+import ./model_helpers { Entry, Sample, temper, temper_alone, total }
 
 // What a Sample is for votes, for some averages that each have their own variance, as a multiple of
 // a vote's.

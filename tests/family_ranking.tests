@@ -1,5 +1,5 @@
 import ratings { Ratings, Scale, five_stars, max_votes }
-import ./shops { Shop, usual_shop }
+import ./shop_helpers { Shop, usual_shop }
 
 test "a family's ranking has the items of all its groups, and is empty without votes" {
   var shop = Ratings<Text, Text>.new(five_stars)

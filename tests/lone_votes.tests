@@ -2,8 +2,8 @@
 
 import random
 import ratings { five_stars, pass_fail }
-import ./crowds { drawn_crowd }
-import ./shops { Shop, run_trials, stock_liked, stock_loved_five, stock_proven_five }
+import ./crowd_helpers { drawn_crowd }
+import ./shop_helpers { Shop, run_trials, stock_liked, stock_loved_five, stock_proven_five }
 
 const newcomer = 100
 

@@ -2,7 +2,7 @@
 
 import random
 import ratings { Ratings, five_stars, pass_fail }
-import ./shops { Shop, stock_liked }
+import ./shop_helpers { Shop, stock_liked }
 
 test "among thousands of tiny samples, the top of the list is truly good" {
   scale = each(pass_fail, five_stars)

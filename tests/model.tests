@@ -2,7 +2,7 @@
 
 import random
 import ratings { Ratings, Scale, five_stars, pass_fail }
-import ./samples { Sample, temper_alone }
+import ./model_helpers { Sample, temper_alone }
 
 data Fit { average: F64, variance: F64, evidence: F64, misfit: F64 }
 

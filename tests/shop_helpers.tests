@@ -1,4 +1,4 @@
-// The groups and families that the tests of families share.
+// The items, groups and families that many tests start from, whether of lone groups or of families.
 
 import random
 import ratings { Ratings, five_stars, pass_fail }

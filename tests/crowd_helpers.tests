@@ -2,7 +2,7 @@
 
 import random
 import ratings { Scale, Score, Summary, five_stars, pass_fail }
-import ./shops { Shop }
+import ./shop_helpers { Shop }
 
 // Each vote is `usual`, or with a chance of `other_rate`, `other`.
 pub data Crowd { scale: Scale, usual: Int, other: Int, other_rate: F64 }

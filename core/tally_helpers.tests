@@ -1,4 +1,4 @@
-// Helpers that the other tests share.
+// Builds tallies, and learns from them, for the tests of core/'s modules.
 
 import random
 import ./cohorts { Cohorts }
