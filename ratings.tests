@@ -71,15 +71,15 @@ test "a vote in a full group can still be changed" {
 }
 
 // Gives an item these counts of votes, from the worst rating up.
-fn Ratings.stock(edit self, group: Group, item: Item, counts: [Int]) {
+fn Ratings.add_counts(edit self, group: Group, item: Item, counts: [Int]) {
   for steps, count in counts { @add(group, item, @scale.worst + steps, count) }
 }
 
 test "the saved counts are those that aren't 0, each once" {
   var reviews = Ratings<Text, Text>.new(five_stars)
   expect reviews.counts().is_empty()
-  reviews.stock("kettles", "Aria", [2, 0, 1, 0, 7])
-  reviews.stock("kettles", "Brio", [0, 1, 0, 0, 0])
+  reviews.add_counts("kettles", "Aria", [2, 0, 1, 0, 7])
+  reviews.add_counts("kettles", "Brio", [0, 1, 0, 0, 0])
   reviews.add("toasters", "Aria", 5, count: max_votes)
   reviews.withdraw("kettles", "Aria", 3)
   reviews.withdraw("kettles", "Brio", 2)
@@ -104,8 +104,8 @@ test "there are no scores without votes" {
 test "each group learns its own pull" {
   var trials = Ratings<Text, Int>.new(pass_fail)
   for item in 1..=20 {
-    trials.stock("alike", item, [50, 50])
-    trials.stock("varied", item, if item % 2 == 0 { [20, 80] } else { [80, 20] })
+    trials.add_counts("alike", item, [50, 50])
+    trials.add_counts("varied", item, if item % 2 == 0 { [20, 80] } else { [80, 20] })
   }
 
   for group in ["alike", "varied"] { trials.add(group, 0, 1, count: 4) }
@@ -125,8 +125,8 @@ test "a summary and a ranking flag an item as divided right up to each threshold
     ([400, 0, 151, 0, 449], false),
   )
   var reviews = Ratings<Text, Text>.new(five_stars)
-  reviews.stock("kettles", "Aria", counts)
-  reviews.stock("kettles", "mirror image", counts.reversed())
+  reviews.add_counts("kettles", "Aria", counts)
+  reviews.add_counts("kettles", "mirror image", counts.reversed())
   expect reviews.summary("kettles", "Aria")?.is_divided == is_divided
   expect reviews.ranking("kettles").map(row => row.summary.is_divided) == [is_divided, is_divided]
 }
@@ -141,7 +141,7 @@ test "with half stars, the camps of a divided item are 1 to 3 and 8 to 10" {
 test "a better vote raises a score, but may lower its bound" {
   (fives, score, bound) = each((0, "2.00", "1.86"), (1, "2.15", "1.84"))
   var reviews = Ratings<Text, Text>.new(five_stars)
-  reviews.stock("kettles", "Aria", [0, 19, 0, 0, fives])
+  reviews.add_counts("kettles", "Aria", [0, 19, 0, 0, fives])
   aria = reviews.summary("kettles", "Aria") else panic("it has votes")
   expect F64(aria.score).to_fixed(2) == score and F64(aria.lower_bound).to_fixed(2) == bound
 }
@@ -149,9 +149,9 @@ test "a better vote raises a score, but may lower its bound" {
 test "one five-star review ranks below hundreds of nearly perfect ones, in any company" {
   var reviews = Ratings<Text, Text>.new(five_stars)
   reviews.add("kettles", "lucky", 5)
-  reviews.stock("kettles", "loved", [1, 0, 2, 27, 270])
+  reviews.add_counts("kettles", "loved", [1, 0, 2, 27, 270])
   others = each([0, 0, 0, 0, 0], [0, 0, 0, 0, 900], [900, 0, 0, 0, 0], [3, 5, 9, 20, 13])
-  for n in 0..200 { reviews.stock("kettles", "other {n}", others) }
+  for n in 0..200 { reviews.add_counts("kettles", "other {n}", others) }
 
   names = reviews.ranking("kettles").map(row => row.item)
   expect names.filter(name => name.starts_with("l")) == ["loved", "lucky"]
@@ -159,17 +159,20 @@ test "one five-star review ranks below hundreds of nearly perfect ones, in any c
 
 test "four lucky trials don't top a list of items that are much alike" {
   var trials = Ratings<Text, Text>.new(pass_fail)
-  for n in 0..100 { trials.stock("ads", "usual {n}", [725 - n / 2, 275 + n / 2]) }
-  trials.stock("ads", "proven", [600, 400])
-  trials.stock("ads", "lucky", [0, 4])
+  for n in 0..100 {
+    trials.add_counts("ads", "usual {n}", [725 - n / 2, 275 + n / 2])
+  }
+
+  trials.add_counts("ads", "proven", [600, 400])
+  trials.add_counts("ads", "lucky", [0, 4])
   expect trials.ranking("ads", by: each(:lower_bound, :score))[0].item == "proven"
 }
 
 test "by score, a newcomer ranks near the group's average" {
   var reviews = Ratings<Text, Text>.new(five_stars)
   reviews.add("kettles", "lucky", 5)
-  reviews.stock("kettles", "loved", [1, 0, 2, 27, 270])
-  reviews.stock("kettles", "so-so", [5, 15, 30, 15, 5])
+  reviews.add_counts("kettles", "loved", [1, 0, 2, 27, 270])
+  reviews.add_counts("kettles", "so-so", [5, 15, 30, 15, 5])
   expect reviews.ranking("kettles").map(row => row.item) == ["loved", "so-so", "lucky"]
   expect reviews.ranking("kettles", by: :score).map(row => row.item) == ["loved", "lucky", "so-so"]
   expect reviews.ranking("toasters").is_empty()
@@ -188,7 +191,7 @@ test "equal lower bounds go to the higher score, before votes or keys" {
     trials.add("mirrors", item, 0, failures)
   }
 
-  trials.stock("mirrors", 5, [10, 90])
+  trials.add_counts("mirrors", 5, [10, 90])
   rows = trials.ranking("mirrors")
   expect rows[1..].all(row => row.summary.lower_bound == 0)
   expect rows.map(row => row.item) == [5, 3, 4, 2, 1]
@@ -196,7 +199,7 @@ test "equal lower bounds go to the higher score, before votes or keys" {
 
 test "the README's example prints what it says" {
   var reviews = Ratings<Text, Text>.new(five_stars)
-  reviews.stock("kettles", "Aria", [0, 0, 0, 30, 270])
+  reviews.add_counts("kettles", "Aria", [0, 0, 0, 30, 270])
   reviews.add("kettles", "Brio", 5)
   expect reviews.ranking("kettles")
       .map(row => "{row.item} {F64(row.summary.lower_bound).to_fixed(2)}")
@@ -230,7 +233,7 @@ test "placing changes no count, and a group stays placed without votes" {
 
 test "so does its example of a family" {
   var reviews = Ratings<Text, Text>.new(five_stars)
-  reviews.stock("kettles", "Aria", [0, 0, 0, 30, 270])
+  reviews.add_counts("kettles", "Aria", [0, 0, 0, 30, 270])
   reviews.add("kettles", "Brio", 5)
   reviews.add("urns", "Cosy", 1)
   for group in ["kettles", "urns", "toasters"] { reviews.place(group, "kitchen") }

@@ -22,7 +22,7 @@ fn main() -> u8 {
 // Every fourth row comes from far down the list.
 fn broken_run() -> Duration {
   var shop = Ratings<Text, Text>.new(ratings.five_stars)
-  for group in ["a", "b"] { stock(edit shop, group, items: 50_000, stars: 4) }
+  for group in ["a", "b"] { add_tied_items(edit shop, group, items: 50_000, stars: 4) }
   fastest(() => {
     top = shop.family_ranking("home")[..7].map(row => row.group).join("")
     if top != "aaabaaa" { panic("the ranking begins {top}") }
@@ -33,8 +33,8 @@ fn broken_run() -> Duration {
 // The only other group is far down the list, and never good enough.
 fn unbroken_run() -> Duration {
   var shop = Ratings<Text, Text>.new(ratings.five_stars)
-  stock(edit shop, "a", items: 100_000, stars: 4)
-  stock(edit shop, "b", items: 1000, stars: 2)
+  add_tied_items(edit shop, "a", items: 100_000, stars: 4)
+  add_tied_items(edit shop, "b", items: 1000, stars: 2)
   fastest(() => {
     rows = shop.family_ranking("home")
     if rows[100_000..].count(row => row.group == "b") != 1000 { panic("b's items aren't last") }
@@ -42,7 +42,7 @@ fn unbroken_run() -> Duration {
   })
 }
 
-fn stock(edit shop: Ratings<Text, Text>, group: Text, items: Int, stars: Int) {
+fn add_tied_items(edit shop: Ratings<Text, Text>, group: Text, items: Int, stars: Int) {
   shop.place(group, "home")
   for item in 0..items { shop.add(group, "{group}{item}", stars, count: 20) }
 }

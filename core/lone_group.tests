@@ -1,6 +1,6 @@
 import random
-import ./tally_helpers { drawn_tally, learned_from, tally_of }
 import ./tally { Tally }
+import ./tally_helpers { drawn_tally, learned_from, tally_of }
 
 test "it recovers how much simulated items differ" {
   // Success rates are uniform within `range` of 0.5, and most items have few trials.

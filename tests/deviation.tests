@@ -6,7 +6,7 @@ import ./model_helpers { total }
 import ./shop_helpers { Shop }
 
 // Gives an item votes that have this average, from the two ratings that are nearest to it.
-fn stock(edit shop: Shop, group: Text, item: Int, average: F64, votes: Int = 1000) {
+fn add_averaging(edit shop: Shop, group: Text, item: Int, average: F64, votes: Int = 1000) {
   points = (average * F64(votes)).round().to_int() else panic("it's small")
   low = min(points.floor_div(votes), shop.scale.best - 1)
   shop.add(group, item, low + 1, points - low * votes)
@@ -27,7 +27,7 @@ test "items at opposite ends of the scale differ most" {
   )
   var shop = Shop.new(scale)
   for item in 0..100 {
-    stock(edit shop, "a", item, if item < lows { low } else { high })
+    add_averaging(edit shop, "a", item, if item < lows { low } else { high })
   }
 
   expect deviation(shop, "a").is_near(right, right / 10.0)
@@ -36,11 +36,11 @@ test "items at opposite ends of the scale differ most" {
 test "so they do in a family, which expects the same of a group that can't show it" {
   var trials = Shop.new(pass_fail)
   for group in ["a", "b"] {
-    for item in 0..100 { stock(edit trials, group, item, F64(item % 2)) }
+    for item in 0..100 { add_averaging(edit trials, group, item, F64(item % 2)) }
   }
 
   for group in ["a", "b", "one item", "empty"] { trials.place(group, "home") }
-  if each(false, true) { stock(edit trials, "one item", 0, 1.0) }
+  if each(false, true) { add_averaging(edit trials, "one item", 0, 1.0) }
   expect deviation(trials, each("a", "one item", "empty")).is_near(0.5, 0.05)
 }
 
@@ -56,13 +56,13 @@ test "with many votes each, it's the standard deviation of the items' averages" 
   })
 
   for item, average in averages {
-    stock(edit shop, "a", item, average, 10.pow(rng.between(6, 9)))
+    add_averaging(edit shop, "a", item, average, 10.pow(rng.between(6, 9)))
   }
 
   // Another group of the family has items that are all alike, or at the ends of the scale.
   apart = rng.below(2) * shop.scale.span()
   for item in 0..20 {
-    stock(edit shop, "b", item, F64(shop.scale.worst + item % 2 * apart))
+    add_averaging(edit shop, "b", item, F64(shop.scale.worst + item % 2 * apart))
   }
 
   if each(false, true) {
@@ -77,7 +77,7 @@ test "with many votes each, it's the standard deviation of the items' averages" 
 test "a few trials each are enough to show it" {
   var trials = Shop.new(pass_fail)
   votes = each(2, 3, 10)
-  for item in 0..100 { stock(edit trials, "a", item, F64(item % 2), votes) }
+  for item in 0..100 { add_averaging(edit trials, "a", item, F64(item % 2), votes) }
   expect deviation(trials, "a").is_near(0.5, 0.05)
 }
 

@@ -1,7 +1,7 @@
 // What being in a family does to a group's results.
 
 import ratings { Ratings, five_stars, pass_fail }
-import ./shop_helpers { Shop, stock_usual, usual_shop }
+import ./shop_helpers { Shop, add_usual_items, usual_shop }
 
 test "the only group with votes is as it would be alone, and an empty one starts from it" {
   var shop = Shop.new(five_stars)
@@ -47,7 +47,7 @@ test "a lone review in a group of its own is pulled toward the family" {
 
 test "a group that's shown to be different keeps its average, however alike the others are" {
   var shop = usual_shop(each(20, 2000))
-  stock_usual(edit shop, "fans", items: 30, lower_by: 2)
+  add_usual_items(edit shop, "fans", items: 30, lower_by: 2)
   shop.place("fans", "home")
   expect shop.prior("fans") is some(fans) and 2 <= fans.average <= 2.15
 }

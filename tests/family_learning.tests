@@ -1,5 +1,5 @@
 import ratings { Ratings, Scale, five_stars }
-import ./shop_helpers { Shop, drawn_family, stock_usual, usual_shop }
+import ./shop_helpers { Shop, add_usual_items, drawn_family, usual_shop }
 
 test "a family has learned nothing until it has votes" {
   var shop = Shop.new(five_stars)
@@ -41,7 +41,7 @@ test "groups may differ by more than votes do" {
 
 test "a huge group doesn't decide the family's average" {
   var shop = usual_shop(20)
-  stock_usual(edit shop, "fans", items: each(30, 3000), lower_by: 2, times: each(1, 1_000_000))
+  add_usual_items(edit shop, "fans", items: each(30, 3000), lower_by: 2, times: each(1, 1_000_000))
   shop.place("fans", "home")
   expect shop.family_prior("home") is some(home) and 3.8 < home.average < 4
 }

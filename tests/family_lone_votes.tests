@@ -3,12 +3,12 @@
 import random
 import ratings { five_stars, pass_fail }
 import ./crowd_helpers { drawn_crowd }
-import ./shop_helpers { Shop, stock_liked, stock_loved_five, stock_proven_five }
+import ./shop_helpers { Shop, add_liked, add_loved_five, add_proven_five }
 
 // Five groups of the proven five, and the groups "new" and "empty", which have no votes.
 fn proven_family() -> Shop {
   var trials = Shop.new(pass_fail)
-  for group in ["a", "b", "c", "d", "e"] { stock_proven_five(edit trials, group) }
+  for group in ["a", "b", "c", "d", "e"] { add_proven_five(edit trials, group) }
   for group in ["a", "b", "c", "d", "e", "new", "empty"] { trials.place(group, "home") }
   trials
 }
@@ -32,14 +32,14 @@ test "it does more beside fewer groups, as the README says" {
 
 test "a lucky trial in a group of its own tops one proven group, and tops two only by score" {
   var trials = Shop.new(pass_fail)
-  stock_proven_five(edit trials, "a")
+  add_proven_five(edit trials, "a")
   trials.add("new", 0, 1)
   for group in ["a", "new"] { trials.place(group, "home") }
   expect trials.family_prior("home") is some(home) and F64(home.average).to_fixed(2) == "0.19"
   expect trials.summary("new", 0) is some(lucky) and F64(lucky.score).to_fixed(2) == "0.37"
   for by in ratings.Order.all { expect trials.family_ranking("home", by)[0].group == "new" }
 
-  stock_proven_five(edit trials, "b")
+  add_proven_five(edit trials, "b")
   trials.place("b", "home")
   expect trials.summary("new", 0) is some(lucky) and F64(lucky.score).to_fixed(2) == "0.03"
   expect trials.family_ranking("home", by: :score)[0].group == "new"
@@ -48,7 +48,7 @@ test "a lucky trial in a group of its own tops one proven group, and tops two on
 
 test "one one-star vote in a new group doesn't upset its family" {
   var shop = Shop.new(five_stars)
-  for group in ["a", "b", "c", "d", "e"] { stock_loved_five(edit shop, group) }
+  for group in ["a", "b", "c", "d", "e"] { add_loved_five(edit shop, group) }
   for group in ["a", "b", "c", "d", "e", "new"] { shop.place(group, "home") }
   shop.add("new", 0, 1)
   expect shop.family_prior("home") is some(home) and 4.75 <= home.average <= 4.81
@@ -57,7 +57,7 @@ test "one one-star vote in a new group doesn't upset its family" {
 test "nor does a pass among a new group's twenty lone trials make that group look different" {
   var trials = Shop.new(pass_fail)
   for group in ["a", "b", "c", "d", "e"] {
-    for item in 0..5 { stock_liked(edit trials, group, item, 8 + item, 10_000) }
+    for item in 0..5 { add_liked(edit trials, group, item, 8 + item, 10_000) }
   }
 
   for group in ["a", "b", "c", "d", "e", "new"] { trials.place(group, "home") }
@@ -91,7 +91,7 @@ test "among five or more proven groups that are alike, no newcomer's vote moves 
 
 test "a new group that differs over many trials still stands out" {
   var trials = proven_family()
-  stock_liked(edit trials, "new", 0, 500, 1000)
+  add_liked(edit trials, "new", 0, 500, 1000)
   rows = trials.family_ranking("home", by: each(:lower_bound, :score))
   expect rows[0].group == "new" and rows[0].summary.score > 0.45
 }

@@ -11,7 +11,7 @@ data Blend { average: F64, evidence: F64, scatter: F64, log_determinant: F64 }
 data FamilyFit { average: F64, variance: F64, evidence: F64, misfit: F64 }
 
 test "a family's two weights are the likeliest, and the rest follows from them" {
-  (alone, placed, groups) = drawn_family(seed: each(0..30))
+  (alone, placed, groups) = drawn_family_with_samples(seed: each(0..30))
   family = placed.family_prior(0) else panic("it has votes")
   (for_items, for_groups) = (F64(family.item_weight), F64(family.weight))
   tempered = temper_family(groups, placed.scale.span())
@@ -30,7 +30,7 @@ test "a family's two weights are the likeliest, and the rest follows from them" 
 }
 
 test "a placed group's weight and average are as NOTES.md describes them" {
-  (alone, placed, groups) = drawn_family(seed: each(0..30))
+  (alone, placed, groups) = drawn_family_with_samples(seed: each(0..30))
   family = placed.family_prior(0) else panic("it has votes")
   (usual, usual_variance) = (F64(family.average), family.vote_deviation.powi(2))
   for group, samples in groups {
@@ -150,7 +150,9 @@ fn blend(parts: [(F64, F64)]) -> Blend {
 
 // The same votes without and with a family, which has up to 40 groups of up to 64 items. One group
 // stands out from the rest, and they differ by less than votes do, so neither weight is below one.
-fn drawn_family(seed: Int) -> (Ratings<Int, Int>, Ratings<Int, Int>, List<List<Sample>>) {
+fn drawn_family_with_samples(
+  seed: Int,
+) -> (Ratings<Int, Int>, Ratings<Int, Int>, List<List<Sample>>) {
   scale = [pass_fail, five_stars, Scale { worst: -3, best: 7 }][seed % 3]
   var rng = random.new(seed), alone = Ratings<Int, Int>.new(scale)
   (variety, span) = (0.3 * 0.1.powi(rng.below(3)), F64(scale.span()))

@@ -3,13 +3,13 @@
 import random
 import ratings { five_stars, pass_fail }
 import ./crowd_helpers { drawn_crowd }
-import ./shop_helpers { Shop, run_trials, stock_liked, stock_loved_five, stock_proven_five }
+import ./shop_helpers { Shop, add_liked, add_loved_five, add_proven_five, run_trials }
 
 const newcomer = 100
 
 test "one lucky trial doesn't top a group of proven items" {
   var trials = Shop.new(pass_fail)
-  stock_proven_five(edit trials, "ads")
+  add_proven_five(edit trials, "ads")
   trials.add("ads", newcomer, 1)
   for n in 1..=each(9, 0) { trials.add("ads", newcomer + n, 0) }
 
@@ -21,7 +21,7 @@ test "one lucky trial doesn't top a group of proven items" {
 
 test "nor does it score well where passes are rarer" {
   var trials = Shop.new(pass_fail)
-  for item in 0..20 { stock_liked(edit trials, "ads", item, 8 + item % 5, 10_000) }
+  for item in 0..20 { add_liked(edit trials, "ads", item, 8 + item % 5, 10_000) }
   for n in 0..100 {
     trials.add("ads", newcomer + n, if n == 0 { 1 } else { 0 })
   }
@@ -49,7 +49,7 @@ test "it takes three proven items to put a lone pass down to luck, as the README
   (proven, score) = each((2, 0.6), (3, 0.014), (5, 0.011))
   var trials = Shop.new(pass_fail)
   for item in 0..proven {
-    stock_liked(edit trials, "ads", item, 80 + 10 * ((item + 2) % 5), 10_000)
+    add_liked(edit trials, "ads", item, 80 + 10 * ((item + 2) % 5), 10_000)
   }
 
   trials.add("ads", newcomer, 1)
@@ -59,7 +59,7 @@ test "it takes three proven items to put a lone pass down to luck, as the README
 
 test "a newcomer's vote counts for little either way, and leaves no trace once it's withdrawn" {
   var trials = Shop.new(pass_fail)
-  stock_proven_five(edit trials, "ads")
+  add_proven_five(edit trials, "ads")
   before = trials.ranking("ads")
   trials.add("ads", newcomer, 1)
   expect trials.summary("ads", newcomer) is some(lucky) and F64(lucky.score).to_fixed(4) == "0.0109"
@@ -74,7 +74,7 @@ test "a newcomer's vote counts for little either way, and leaves no trace once i
 
 test "one one-star vote hardly moves a loved group's average" {
   var shop = Shop.new(five_stars)
-  stock_loved_five(edit shop, "kettles")
+  add_loved_five(edit shop, "kettles")
   shop.add("kettles", newcomer, 1)
   expect shop.prior("kettles") is some(kettles) and 4.75 <= kettles.average <= 4.81
 }
@@ -91,7 +91,7 @@ test "among five or more proven items that are alike, no newcomer's vote moves a
 
 test "nor does a lucky trial change how much the items are said to differ" {
   var trials = Shop.new(pass_fail)
-  stock_proven_five(edit trials, "ads")
+  add_proven_five(edit trials, "ads")
   before = trials.prior("ads")?.item_deviation() else panic("it has votes")
   trials.add("ads", newcomer, 1)
   expect trials.prior("ads") is some(ads) and ads.item_deviation().is_near(before, 0.0005)
@@ -99,8 +99,8 @@ test "nor does a lucky trial change how much the items are said to differ" {
 
 test "an item that differs over many trials still stands out" {
   var trials = Shop.new(pass_fail)
-  stock_proven_five(edit trials, "ads")
-  stock_liked(edit trials, "ads", newcomer, 500, 1000)
+  add_proven_five(edit trials, "ads")
+  add_liked(edit trials, "ads", newcomer, 500, 1000)
   rows = trials.ranking("ads", by: each(:lower_bound, :score))
   expect rows[0].item == newcomer and rows[0].summary.score > 0.45
 }

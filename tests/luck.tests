@@ -2,7 +2,7 @@
 
 import random
 import ratings { Ratings, five_stars, pass_fail }
-import ./shop_helpers { Shop, stock_liked }
+import ./shop_helpers { Shop, add_liked }
 
 test "among thousands of tiny samples, the top of the list is truly good" {
   scale = each(pass_fail, five_stars)
@@ -29,7 +29,7 @@ test "a standout starts slowly among very many items that are alike, but not amo
   (others, passes, score) =
     each((1000, 10, "0.01"), (1000, 20, "0.50"), (1000, 100, "0.90"), (5, 10, "0.92"))
   var trials = Shop.new(pass_fail)
-  for item in 1..=others { stock_liked(edit trials, "ads", item, 100, 10_000) }
+  for item in 1..=others { add_liked(edit trials, "ads", item, 100, 10_000) }
   trials.add("ads", 0, 1, passes)
   expect trials.summary("ads", 0) is some(standout) and F64(standout.score).to_fixed(2) == score
 }

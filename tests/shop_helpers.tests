@@ -6,7 +6,7 @@ import ratings { Ratings, five_stars, pass_fail }
 pub type Shop = Ratings<Text, Int>
 
 // Gives a group items of 100 votes, which average 3.8, 4 and 4.2 in turn, less `lower_by`.
-pub fn stock_usual(
+pub fn add_usual_items(
   edit shop: Shop,
   group: Text,
   items: Int = 3,
@@ -24,7 +24,7 @@ pub fn stock_usual(
 pub fn usual_shop(groups: Int) -> Shop {
   var shop = Shop.new(five_stars)
   for n in 0..groups {
-    stock_usual(edit shop, "usual {n}")
+    add_usual_items(edit shop, "usual {n}")
     shop.place("usual {n}", "home")
   }
 
@@ -32,21 +32,19 @@ pub fn usual_shop(groups: Int) -> Shop {
 }
 
 // Gives an item this many votes. Those that liked it are the best, and the rest are a step lower.
-pub fn stock_liked(edit shop: Shop, group: Text, item: Int, liked: Int, votes: Int) {
+pub fn add_liked(edit shop: Shop, group: Text, item: Int, liked: Int, votes: Int) {
   shop.add(group, item, shop.scale.best, liked)
   shop.add(group, item, shop.scale.best - 1, votes - liked)
 }
 
 // Gives a group the items 0 to 4, which pass from 80 to 120 of 10,000 trials.
-pub fn stock_proven_five(edit trials: Shop, group: Text) {
-  for item in 0..5 {
-    stock_liked(edit trials, group, item, 80 + 10 * item, 10_000)
-  }
+pub fn add_proven_five(edit trials: Shop, group: Text) {
+  for item in 0..5 { add_liked(edit trials, group, item, 80 + 10 * item, 10_000) }
 }
 
 // Gives a group the items 0 to 4, which have 1,000 votes each and average from 4.78 to 4.82.
-pub fn stock_loved_five(edit shop: Shop, group: Text) {
-  for item in 0..5 { stock_liked(edit shop, group, item, 780 + 10 * item, 1000) }
+pub fn add_loved_five(edit shop: Shop, group: Text) {
+  for item in 0..5 { add_liked(edit shop, group, item, 780 + 10 * item, 1000) }
 }
 
 // Gives an item random trials.
@@ -63,7 +61,7 @@ pub fn run_trials(
     if rng.chance(rate) { passed += 1 }
   }
 
-  stock_liked(edit trials, group, item, passed, count)
+  add_liked(edit trials, group, item, passed, count)
 }
 
 // Items that get from 1 to 20 trials, all in family 0. Each group's true rate is drawn from
