@@ -1,7 +1,8 @@
 // Results in a family have to be the same to the last place, however its groups and votes came.
 
 import random
-import ratings { FamilyPrior, Prior, RankedInFamily, Ratings, Scale }
+import ratings { FamilyPrior, Prior, RankedInFamily, Ratings }
+import ./history_helpers { Level, Vote, thumbs }
 import ./shop_helpers { drawn_family }
 
 type Results = (FamilyPrior?, List<RankedInFamily<Int, Int>>, List<Prior?>)
@@ -37,19 +38,16 @@ test "a large family's results survive saving, undoing and outside votes" {
 }
 
 type Name = Int where 0 <= it <= 3
-type Level = Int where -1 <= it <= 1
-type Vote { group: Name, item: Name, rating: Level }
-type Step = add(Vote) | withdraw(Size) | place(Name, Bool) | take_out(Name)
-
-const thumbs = Scale { worst: -1, best: 1 }
+type FamilyVote = Vote<Name, Name, Level>
+type FamilyStep = add(FamilyVote) | withdraw(Size) | place(Name, Bool) | take_out(Name)
 
 test "a family's results depend only on its groups and votes" (
-  first: List<Vote>,
-  steps: List<Step>,
+  first: List<FamilyVote>,
+  steps: List<FamilyStep>,
 ) {
-  var running = Ratings<Int, Int>.new(thumbs), standing = List<Vote>(), members = Set<Int>()
-  for step in [0, 1, 2].map(group => Step.place(group, true))
-      + first.map(vote => Step.add(vote))
+  var running = Ratings<Int, Int>.new(thumbs), standing = List<FamilyVote>(), members = Set<Int>()
+  for step in [0, 1, 2].map(group => FamilyStep.place(group, true))
+      + first.map(vote => FamilyStep.add(vote))
       + steps {
     match step {
       :add(vote) => {

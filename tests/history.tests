@@ -1,16 +1,14 @@
 // Runs generated histories through the public calls, and compares them with a plain list of votes.
 
-import ratings { Ratings, Scale }
+import ratings { Ratings }
+import ./history_helpers { TriedLevel, Vote, thumbs }
 
-type Name = Int where 0 <= it <= 2
-type Level = Int where -1 <= it <= 2  // 2 is off the scale.
-type Vote { group: Bool, item: Name, rating: Level }
-type Step = add(Vote) | withdraw(Vote) | change(Vote, Level)
+type ItemKey = Int where 0 <= it <= 2
+type TriedVote = Vote<Bool, ItemKey, TriedLevel>
+type VoteStep = add(TriedVote) | withdraw(TriedVote) | change(TriedVote, TriedLevel)
 
-const thumbs = Scale { worst: -1, best: 1 }
-
-test "results depend only on the votes that stand" (first: List<Vote>, steps: List<Step>) {
-  var running = Ratings<Bool, Int>.new(thumbs), standing = List<Vote>()
+test "results depend only on the votes that stand" (first: List<TriedVote>, steps: List<VoteStep>) {
+  var running = Ratings<Bool, Int>.new(thumbs), standing = List<TriedVote>()
   for vote in first { apply(:add(vote), edit running, edit standing) }
   for step in steps { apply(step, edit running, edit standing) }
 
@@ -25,7 +23,7 @@ test "results depend only on the votes that stand" (first: List<Vote>, steps: Li
   }
 }
 
-fn apply(step: Step, edit running: Ratings<Bool, Int>, edit standing: List<Vote>) {
+fn apply(step: VoteStep, edit running: Ratings<Bool, Int>, edit standing: List<TriedVote>) {
   match step {
     :add(vote) => if vote.rating == 2 {
       expect running.add(vote.group, vote.item, vote.rating) fails :off_scale(2)
@@ -48,10 +46,10 @@ fn apply(step: Step, edit running: Ratings<Bool, Int>, edit standing: List<Vote>
   }
 }
 
-test "a ranking has each item once, with its own summary" (votes: List<Vote>) {
-  var running = Ratings<Bool, Int>.new(thumbs), standing = List<Vote>()
+test "a ranking has each item once, with its own summary" (votes: List<TriedVote>) {
+  var running = Ratings<Bool, Int>.new(thumbs), standing = List<TriedVote>()
   for vote in votes {
-    apply(:add(Vote { ..vote, group: true }), edit running, edit standing)
+    apply(:add(TriedVote { ..vote, group: true }), edit running, edit standing)
   }
 
   rows = running.ranking(true, by: each(:lower_bound, :score))
@@ -66,8 +64,8 @@ test "a ranking has each item once, with its own summary" (votes: List<Vote>) {
   }
 }
 
-test "saved counts restore the same results" (votes: List<Vote>) {
-  var running = Ratings<Bool, Int>.new(thumbs), standing = List<Vote>()
+test "saved counts restore the same results" (votes: List<TriedVote>) {
+  var running = Ratings<Bool, Int>.new(thumbs), standing = List<TriedVote>()
   for vote in votes { apply(:add(vote), edit running, edit standing) }
 
   var restored = Ratings<Bool, Int>.new(thumbs)
