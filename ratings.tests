@@ -197,13 +197,23 @@ test "equal lower bounds go to the higher score, before votes or keys" {
   expect rows.map(row => row.item) == [5, 3, 4, 2, 1]
 }
 
-test "the README's example prints what it says" {
+test "the README's first example prints what it says" {
   var reviews = Ratings<Text, Text>.new(five_stars)
   reviews.add_counts("kettles", "Aria", [0, 0, 0, 30, 270])
   reviews.add("kettles", "Brio", 5)
   expect reviews.ranking("kettles")
       .map(row => "{row.item} {F64(row.summary.lower_bound).to_fixed(2)}")
     == ["Aria 4.85", "Brio 1.16"]
+}
+
+test "the README's example of a family prints what it says" {
+  var reviews = Ratings<Text, Text>.new(five_stars)
+  reviews.add_counts("kettles", "Aria", [0, 0, 0, 30, 270])
+  reviews.add("kettles", "Brio", 5)
+  reviews.add("urns", "Cosy", 1)
+  for group in ["kettles", "urns", "toasters"] { reviews.place(group, "kitchen") }
+  expect reviews.family_ranking("kitchen").map(row => "{row.group}: {row.item}")
+    == ["kettles: Aria", "kettles: Brio", "urns: Cosy"]
 }
 
 test "groups are placed, moved and taken out" {
@@ -229,14 +239,4 @@ test "placing changes no count, and a group stays placed without votes" {
   expect star_counts(reviews, "Aria") == [0, 0, 0, 0, 1]
   reviews.withdraw("kettles", "Aria", 5)
   expect reviews.family_of("kettles") == "kitchen"
-}
-
-test "so does its example of a family" {
-  var reviews = Ratings<Text, Text>.new(five_stars)
-  reviews.add_counts("kettles", "Aria", [0, 0, 0, 30, 270])
-  reviews.add("kettles", "Brio", 5)
-  reviews.add("urns", "Cosy", 1)
-  for group in ["kettles", "urns", "toasters"] { reviews.place(group, "kitchen") }
-  expect reviews.family_ranking("kitchen").map(row => "{row.group}: {row.item}")
-    == ["kettles: Aria", "kettles: Brio", "urns: Cosy"]
 }

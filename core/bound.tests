@@ -60,7 +60,7 @@ test "a success rate's bound holds about 95% of the time, whatever the rate" {
   for votes in [200, 1000] { expect_coverage(votes, best: 1, low: 0, high: 1) }
 }
 
-test "so does that of an item whose votes are any mix of two ratings" {
+test "a bound holds about 95% of the time for an item whose votes are any mix of two ratings" {
   votes = each(1, 2, 3, 4, 5, 9, 16, 50, 100)
   for high in 1..=4 {
     for low in 0..high { expect_coverage(votes, best: 4, low, high) }

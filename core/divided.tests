@@ -9,7 +9,7 @@ test "two opposed camps are divided, and other votes with the same average aren'
   expect not divided([5, 25, 40, 25, 5])
 }
 
-test "each threshold is inclusive" {
+test "an item that's exactly at each threshold is divided" {
   expect divided([5, 0, 0, 0, 5]) and not divided([4, 0, 0, 0, 6])
   expect divided([30, 0, 0, 0, 70]) and not divided([29, 0, 0, 0, 71])
   expect divided([40, 0, 15, 0, 45]) and not divided([40, 0, 16, 0, 44])
@@ -22,7 +22,7 @@ test "a camp reaches a quarter of the way along any scale" {
   expect not divided([0, 0, 0, 9, 0, 0, 0, 0, 9, 0, 0])
 }
 
-test "neither end of the scale is special" (drawn: [u8; 6]) {
+test "mirroring an item's votes doesn't change whether it's divided" (drawn: [u8; 6]) {
   counts = drawn.map(count => Int(count))
   expect divided(counts) == divided(counts.reversed())
 }

@@ -2,7 +2,7 @@ import random
 import ./tally { Tally }
 import ./tally_helpers { drawn_tally, learned_from, tally_of }
 
-test "it recovers how much simulated items differ" {
+test "a group learns how much its simulated items differ" {
   // Success rates are uniform within `range` of 0.5, and most items have few trials.
   range = each(0.05, 0.15, 0.4)
   var rng = random.new(each(1, 2, 3)), tallies = List<Tally>()
@@ -18,7 +18,7 @@ test "it recovers how much simulated items differ" {
   expect 0.48 <= prior.average <= 0.52
 }
 
-test "with equal samples, it agrees with the analysis of variance" {
+test "with equal samples, what a group learns agrees with the analysis of variance" {
   // Items average 2 or 4, so the mean square is 3 between them and 1 within. The variance of their
   // qualities is then (3 - 1) / 3.
   prior = learned_from(
@@ -58,7 +58,7 @@ test "a few identical giants don't hide how much the other items differ" {
   ).weight < 3
 }
 
-test "nor do fifty of them, which make a huge weight nearly as likely" {
+test "fifty identical giants make a huge weight nearly as likely, but don't hide that others differ" {
   giants = List.filled(50, tally_of([500_000, 500_000]))
   others = List.filled(200, tally_of([8, 2])) + List.filled(200, tally_of([2, 8]))
   expect 3.4 < learned_from(giants + others).weight < 3.6

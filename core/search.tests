@@ -7,7 +7,7 @@ test "the best weight is found anywhere in the range" {
   expect (likeliest(weight => off_from(best, weight)).weight / best).is_near(1.0, 0.002)
 }
 
-test "a weight is below one only if that's allowed" {
+test "the search finds a weight below one only if it's allowed to" {
   expect likeliest(weight => off_from(0.02, weight)).weight == 1.0
   found = likeliest(weight => off_from(0.02, weight), lowest_power: -3)
   expect (found.weight / 0.02).is_near(1.0, 0.002)

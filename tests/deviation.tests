@@ -33,7 +33,7 @@ test "items at opposite ends of the scale differ most" {
   expect deviation(shop, "a").is_near(right, right / 10.0)
 }
 
-test "so they do in a family, which expects the same of a group that can't show it" {
+test "a family whose items are at opposite ends expects that of a group too thin to show it" {
   var trials = Shop.new(pass_fail)
   for group in ["a", "b"] {
     for item in 0..100 { add_averaging(edit trials, group, item, F64(item % 2)) }
@@ -44,7 +44,7 @@ test "so they do in a family, which expects the same of a group that can't show 
   expect deviation(trials, each("a", "one item", "empty")).is_near(0.5, 0.05)
 }
 
-test "with many votes each, it's the standard deviation of the items' averages" {
+test "with many votes each, item_deviation is the standard deviation of the items' averages" {
   var rng = random.new(each(0..300))
   var shop = Shop.new([pass_fail, five_stars, Scale { worst: -50, best: 50 }][rng.below(3)])
 
@@ -74,20 +74,20 @@ test "with many votes each, it's the standard deviation of the items' averages" 
   expect deviation(shop, "a").is_near(right, right / 20.0)
 }
 
-test "a few trials each are enough to show it" {
+test "a few trials each are enough to show how much items differ" {
   var trials = Shop.new(pass_fail)
   votes = each(2, 3, 10)
   for item in 0..100 { add_averaging(edit trials, "a", item, F64(item % 2), votes) }
   expect deviation(trials, "a").is_near(0.5, 0.05)
 }
 
-test "one item can't show it, so the weight's guess stands" {
+test "one item can't show how much items differ, so the weight's guess stands" {
   var shop = Shop.new(five_stars)
   for stars in [1, 5] { shop.add("a", 0, stars, count: 500) }
   expect deviation(shop, "a").to_fixed(2) == "0.63"
 }
 
-test "with one trial each, the deviation is the weight's guess, or else the family's figure" {
+test "with one trial each, item_deviation is the weight's guess, or else the family's figure" {
   var trials = Shop.new(pass_fail)
   for item in 0..100 { trials.add("thin", item, item % 2) }
   expect trials.prior("thin") is some(thin) and thin.average == 0.5 and thin.weight == 10

@@ -52,7 +52,7 @@ test "a group that's shown to be different keeps its average, however alike the 
   expect shop.prior("fans") is some(fans) and 2 <= fans.average <= 2.15
 }
 
-test "so does one whose difference is tiny beside the scale" {
+test "a group that's shown to be different keeps its average, even if the gap is tiny" {
   var clicks = Shop.new(pass_fail)
   for page in 0..500 {
     for ad in 0..3 {

@@ -12,7 +12,7 @@ test "a family has learned nothing until it has votes" {
   expect shop.family_prior("home") is none
 }
 
-test "it recovers how much simulated groups and their items differ" {
+test "a family learns how much its simulated groups and their items differ" {
   range = each(0.1, 0.3, 0.7)
   (trials, _) = drawn_family(each(1, 2), group_size: 10, lowest: 0.15, highest: 0.15 + range)
   family = trials.family_prior(0) else panic("it has votes")
@@ -46,7 +46,7 @@ test "a huge group doesn't decide the family's average" {
   expect shop.family_prior("home") is some(home) and 3.8 < home.average < 4
 }
 
-test "nor does it decide how much votes and items scatter" {
+test "a huge group doesn't decide how much its family's votes and items scatter" {
   var shop = usual_shop(100)
   for item in 0..10_000 { shop.add("staples", item, 4, count: 100) }
   shop.place("staples", "home")

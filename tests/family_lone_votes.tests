@@ -22,7 +22,7 @@ test "one lucky trial in a new group doesn't upset its family" {
   expect trials.family_ranking("home", by: each(:lower_bound, :score))[0].item == 4
 }
 
-test "it does more beside fewer groups, as the README says" {
+test "a lucky trial in a new group scores more beside two proven groups than beside three" {
   (gone, score) = each((3, "0.033"), (2, "0.013"))
   var trials = proven_family()
   for group in ["a", "b", "c"][..gone] { trials.take_out(group) }
@@ -54,7 +54,7 @@ test "one one-star vote in a new group doesn't upset its family" {
   expect shop.family_prior("home") is some(home) and 4.75 <= home.average <= 4.81
 }
 
-test "nor does a pass among a new group's twenty lone trials make that group look different" {
+test "one pass among a new group's twenty lone trials doesn't make that group look different" {
   var trials = Shop.new(pass_fail)
   for group in ["a", "b", "c", "d", "e"] {
     for item in 0..5 { add_liked(edit trials, group, item, 8 + item, 10_000) }

@@ -48,7 +48,7 @@ test "mixing can be turned off, and a ranking by score is never mixed" {
   expect listed(catalog_of(kitchen), by: :score, mixed: each(true, false)) == kitchen
 }
 
-test "a run is broken again after three more" {
+test "a run is broken again after three more of its rows" {
   expect listed(catalog_of("{kitchen} K73 K72 K71"))
     == "K78 K77 K76 T68 K75 K74 K73 T66 K72 K71 U30 U20"
 }
@@ -60,7 +60,7 @@ test "a run goes on if the other item scores below the family's average" {
   expect listed(catalog) == "K78 K77 K76 K75 K74 U30 U20"
 }
 
-test "only the first other item is tried, and by its score, not its bound" {
+test "only the first other item may break a run, and by its score, not its bound" {
   var catalog = catalog_of(kitchen)
   catalog.take_out("toasters")
   add_and_place(edit catalog, "mixers", "Fresh", 14, 6)
@@ -74,11 +74,11 @@ test "only the first other item is tried, and by its score, not its bound" {
     == ["3.98", "3.77"]
 }
 
-test "a run needn't start at the top" {
+test "a run that doesn't start at the top is broken too" {
   expect listed(catalog_of("K78 T72 T71 T70 T69 M64 U30 U20")) == "K78 T72 T71 T70 M64 T69 U30 U20"
 }
 
-test "a score that equals the family's average is enough" {
+test "a score that equals the family's average is enough to break a run" {
   var catalog = Catalog.new(five_stars)
   for group in ["a", "b"] {
     catalog.place(group, "home")
@@ -104,7 +104,7 @@ test "one five-star review never breaks a run" {
   expect listed(catalog) == "L1 L2 L3 L4 L5 K78 K77 Lucky Dud"
 }
 
-test "only ten votes or fewer wait, whatever they would pass" {
+test "only an item with ten votes or fewer waits for a run, whatever it would pass" {
   (votes, fives, threes, order) = each(
     (10, 80, 20, "Fourth New"),
     (11, 80, 20, "New Fourth"),

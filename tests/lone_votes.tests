@@ -19,7 +19,7 @@ test "one lucky trial doesn't top a group of proven items" {
   expect 0.008 <= lucky.group_average <= 0.02 and 0.008 <= lucky.score <= 0.02
 }
 
-test "nor does it score well where passes are rarer" {
+test "one lucky trial scores little in a group that passes one trial in a thousand" {
   var trials = Shop.new(pass_fail)
   for item in 0..20 { add_liked(edit trials, "ads", item, 8 + item % 5, 10_000) }
   for n in 0..100 {
@@ -89,7 +89,7 @@ test "among five or more proven items that are alike, no newcomer's vote moves a
   for row in shop.ranking("all") { expect crowd.is_recognized(row.summary) }
 }
 
-test "nor does a lucky trial change how much the items are said to differ" {
+test "one lucky trial hardly changes how much proven items are said to differ" {
   var trials = Shop.new(pass_fail)
   add_proven_five(edit trials, "ads")
   before = trials.prior("ads")?.item_deviation() else panic("it has votes")
