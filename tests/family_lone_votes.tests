@@ -46,6 +46,31 @@ test "a lucky trial in a group of its own tops one proven group, and tops two on
   expect trials.family_ranking("home").last()?.group == "new"
 }
 
+test "beside a lucky trial in a new group, it's the proven groups that count, as the README says" {
+  (groups, items, score) = each((1, 30, "0.38"), (2, 1, "0.68"), (3, 1, "0.05"))
+  var trials = Shop.new(pass_fail)
+  for group in 0..groups {
+    for item in 0..items { add_liked(edit trials, "{group}", item, 100, 10_000) }
+    trials.place("{group}", "home")
+  }
+
+  trials.add("new", 0, 1)
+  trials.place("new", "home")
+  expect trials.summary("new", 0) is some(lucky) and F64(lucky.score).to_fixed(2) == score
+}
+
+test "a lucky trial in a proven group is put down to luck by three proven items in its family" {
+  (groups, score) = each((2, "0.62"), (3, "0.03"))
+  var trials = Shop.new(pass_fail)
+  for group in 0..groups {
+    add_liked(edit trials, "{group}", 0, 100, 10_000)
+    trials.place("{group}", "home")
+  }
+
+  trials.add("0", 1, 1)
+  expect trials.summary("0", 1) is some(lucky) and F64(lucky.score).to_fixed(2) == score
+}
+
 test "one one-star vote in a new group doesn't upset its family" {
   var shop = Shop.new(five_stars)
   for group in ["a", "b", "c", "d", "e"] { add_loved_five(edit shop, group) }
