@@ -295,7 +295,6 @@ pub proof fn groups_keep_their_order(
   if not (a < b < rows.size and rows[a].group == group and rows[b].group == group) { return }
   summarized_items_are_ranked(ratings, group, rows[a].item, by)
   summarized_items_are_ranked(ratings, group, rows[b].item, by)
-  prove ratings.family_prior(family) is not none
   prove ranks_above_in_family(rows[a], rows[b], by)
   above = own.find_where(row => row.item == rows[a].item) else return
   below = own.find_where(row => row.item == rows[b].item) else return

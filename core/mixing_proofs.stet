@@ -66,6 +66,5 @@ proof fn turns_are_fair<Name: Key + Copy + Owned + Ordered, Item: Key + Copy + O
 
   if left.size == 0 { return }
   at = next_place(listed, left, family_average)
-  prove is_permutation(listed + [left[at]] + left.without(at), listed + left)
   turns_are_fair(listed + [left[at]], left.without(at), family_average)
 }
